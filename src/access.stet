@@ -1,0 +1,27 @@
+// The roles, and the kinds of caller that a route can ask for.
+import error
+import server/http { SignedIn }
+import server/verbs { NoDatabase }
+
+// The numbers only name the roles for the server library. No role includes another.
+pub table Role | number: Int {
+  adopter      | 1
+  staff        | 2
+  veterinarian | 3
+}
+
+fn permit(caller: SignedIn<Text>, roles: [Role]) {
+  if not roles.any(role => role.number == caller.role) {
+    fail error.forbidden("Your role may not do this.", code: "wrong_role")
+  }
+}
+
+pub check AsStaff { pub caller: SignedIn<Text> }
+
+pub AsStaff is verbs.Caller<Text> {
+  checks = ["not an adopter", "not a veterinarian"]
+  fn admit(take by: SignedIn<Text>, _given: (), edit _tx: NoDatabase) -> AsStaff {
+    permit(by, [:staff])
+    AsStaff { caller: by }
+  }
+}

@@ -1,0 +1,21 @@
+// Helpers for the tests that run the real server on a simulated network, disk and clock. Each scene
+// begins on Monday 2027-03-01, just after 09:00 UTC.
+import server/scenarios { Reply, TestClient, as_user }
+
+const staff_token = "token-for-the-front-desk"
+const vet_token = "token-for-the-veterinarian"
+
+pub fn server_settings() -> List<Text> {
+  ["STAFF_TOKENS=sam:{staff_token}", "VET_TOKENS=val:{vet_token}"]
+}
+
+pub fn staff() -> TestClient {
+  as_user("sam").with_header("authorization", "Bearer {staff_token}")
+}
+
+pub fn vet() -> TestClient {
+  as_user("val").with_header("authorization", "Bearer {vet_token}")
+}
+
+// A refusal's status and code, as in "409 on_hold".
+pub fn refusal(reply: Reply) -> Text { "{reply.status()} {reply.text_at("error")}" }
