@@ -25,3 +25,13 @@ pub AsStaff is verbs.Caller<Text> {
     AsStaff { caller: by }
   }
 }
+
+pub check AsAdopter { pub caller: SignedIn<Text> }
+
+pub AsAdopter is verbs.Caller<Text> {
+  checks = ["not staff", "not a veterinarian"]
+  fn admit(take by: SignedIn<Text>, _given: (), edit _tx: NoDatabase) -> AsAdopter {
+    permit(by, [:adopter])
+    AsAdopter { caller: by }
+  }
+}

@@ -1,6 +1,6 @@
 // These tests run the real server on a simulated network, disk and clock.
-import server/scenarios { anonymous, kill, start, stored_rows }
-import ./scenes { refusal, staff, vet }
+import server/scenarios { anonymous, as_user, count_writes_containing, kill, start }
+import ./scenes { id_of, new_adopter, refusal, staff, vet }
 
 with scenarios
 
@@ -22,6 +22,28 @@ test "only staff register an adopter" {
 
     kill()
     start([])
-    expect stored_rows("adopters").size == 1
+    expect staff().get("/adopters").int_at("adopters.size") == 1
+  })
+}
+
+test "an adopter signs in by their token, which isn't stored" {
+  with_server(() => {
+    registered = staff().post("/adopters", `{"name":"Ann"}`)
+    ann = as_user("ann").with_login(registered)
+    expect ann.get("/me").text_at("name") == "Ann"
+    expect refusal(ann.get("/adopters")) == "403 wrong_role"
+    expect count_writes_containing(registered.text_at("id")) > 0
+    expect count_writes_containing(registered.text_at("token")) == 0
+  })
+}
+
+test "a new token takes the place of a lost one" {
+  with_server(() => {
+    lost = new_adopter("ann")
+    id = id_of(lost)
+    ann = as_user("ann").with_login(staff().post("/adopters/{id}/token", ""))
+    expect id_of(ann) == id
+    expect lost.get("/me").status() == 401
+    expect staff().post("/adopters/nobody/token", "").status() == 404
   })
 }

@@ -1,5 +1,6 @@
 // Helpers for the tests that run the real server on a simulated network, disk and clock. Each scene
 // begins on Monday 2027-03-01, just after 09:00 UTC.
+import json
 import server/scenarios { Reply, TestClient, as_user }
 
 const staff_token = "token-for-the-front-desk"
@@ -19,3 +20,9 @@ pub fn vet() -> TestClient {
 
 // A refusal's status and code, as in "409 on_hold".
 pub fn refusal(reply: Reply) -> Text { "{reply.status()} {reply.text_at("error")}" }
+
+pub fn new_adopter(name: Str) -> TestClient {
+  as_user(name).with_login(staff().post("/adopters", json.object().put("name", name).finish()))
+}
+
+pub fn id_of(adopter: TestClient) -> Text { adopter.get("/me").text_at("id") }

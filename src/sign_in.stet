@@ -1,9 +1,11 @@
 // Finds out whose token a request has.
+import codec
 import settings
 import server/auth
 import server/config
 import server/http
 import ./access { Role }
+import ./state { database }
 
 // These come from the operator's settings and no route issues them, so staff can't make themselves
 // a veterinarian's token.
@@ -24,10 +26,18 @@ pub fn identify(request: http.SignInRequest, tokens: EmployeeTokens) -> auth.Sig
     return as_employee(proof, :staff)
   }
 
-  as_employee(auth.verify_token(request.bearer(), tokens.veterinarians), :veterinarian)
+  if auth.verify_token(request.bearer(), tokens.veterinarians) is some(proof) {
+    return as_employee(proof, :veterinarian)
+  }
+
+  auth.by_hash(request.bearer(), hash => {
+    (id, _) =
+      database.state().adopters.find(it => it.token_hash, codec.hex(hash)) else return :unknown
+    :found(id, Role.adopter.number)
+  })
 }
 
 // The id begins with the role, so that one name in both settings is two callers.
-fn as_employee(proof: auth.Proof?, role: Role) -> auth.SignIn<Text> {
+fn as_employee(proof: auth.Proof, role: Role) -> auth.SignIn<Text> {
   auth.by_proof_lookup(proof, proved => :found("{role.name}:{proved.subject}", role.number))
 }

@@ -12,6 +12,10 @@ fn broken_rule(before: State, role: Role, make_edit: fn(edit State)) -> Text? {
 
 test "only staff register adopters" {
   role = each(Role.all)
-  broken = broken_rule(State {}, role, state => state.adopters.put("bo", Adopter { name: "Bo" }))
+  broken = broken_rule(State {}, role, state => state.adopters.put("bo", Adopter {
+    name: "Bo",
+    token_hash: "",
+  }))
+
   expect broken == if role is :staff { none } else { "only staff register adopters" }
 }
