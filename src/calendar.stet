@@ -1,0 +1,97 @@
+// Which days the shelter is open. The calendar remembers its past, because a hold is counted over
+// the days as they were, and not as the shelter's week is now.
+import time { Date }
+import server/store
+
+pub type Weekday = monday | tuesday | wednesday | thursday | friday | saturday | sunday
+
+// If the shelter never opened, no hold would end.
+pub type ClosedWeekdays = List<Weekday>
+  where Weekday.all.any(weekday => not it.has(weekday)), "must leave a day open"
+
+// The usual week on the days after `entered_on`, until another is entered.
+data Week { entered_on: Date, closed: ClosedWeekdays }
+
+fn Week.opens(self, day: Date) -> Bool {
+  claim result == every weekday in @closed { Int(weekday) + 1 != day.weekday() }
+
+  not @closed.has(Weekday.all[day.weekday() - 1])
+}
+
+pub type Calendar {
+  weeks: List<Week> = [],
+  // Whether the shelter is open on these dates, whatever the usual week says.
+  pub readonly exceptions: Map<Date, Bool> = Map(),
+}
+
+pub Calendar is store.Row
+
+// No day up to `today` is open, since the shelter hadn't said so in time.
+pub fn Calendar.new(closed: ClosedWeekdays, today: Date) -> Calendar {
+  claim every day: Date {
+    if day <= today { not result.is_open(day) }
+  }
+
+  Calendar { weeks: [Week { entered_on: today, closed }] }
+}
+
+pub fn Calendar.closed_weekdays(self) -> List<Weekday> {
+  week = @weeks.last() else panic("a calendar is made with a week")
+  Weekday.all.filter(weekday => week.closed.has(weekday))
+}
+
+pub fn Calendar.is_open(self, day: Date) -> Bool { @exceptions.get(day) else @is_usually_open(day) }
+
+fn Calendar.is_usually_open(self, day: Date) -> Bool {
+  @weeks.last_where(week => week.entered_on < day) is some(week) and week.opens(day)
+}
+
+// A change can't open a day that has begun, which would shorten the holds that ran over it.
+spec fn opens_no_begun_day(before: Calendar, after: Calendar, today: Date) -> Bool {
+  every day: Date {
+    if day <= today and after.is_open(day) { before.is_open(day) }
+  }
+}
+
+// The new week applies from tomorrow. But if it closes today's weekday, today isn't a full day.
+pub fn Calendar.set_week(edit self, closed: ClosedWeekdays, today: Date) {
+  claim opens_no_begun_day(old self, self, today)
+  claim every day: Date {
+    if day < today { @is_open(day) == (old self).is_open(day) }
+  }
+
+  claim every day: Date {
+    if day > today {
+      is_weekday_open = every weekday in closed { Int(weekday) + 1 != day.weekday() }
+      @is_open(day) == ((old @exceptions).get(day) else is_weekday_open)
+    }
+  }
+
+  week = Week { entered_on: today, closed }
+  if @is_usually_open(today) and not week.opens(today) and not @exceptions.has(today) {
+    @exceptions[today] = false
+  }
+
+  @weeks.retain(earlier => earlier.entered_on < today)
+  @weeks.push(week)
+}
+
+pub data DayHasBegun {}
+
+// Opens or closes one date. If `is_open` is none, the date goes back to the usual week.
+pub fn Calendar.set_exception(edit self, date: Date, is_open: Bool?, today: Date) {
+  claim opens_no_begun_day(old self, self, today)
+  claim if date > today or is_open == false { succeeds }
+  claim if succeeds and is_open is some(wanted) { @is_open(date) == wanted }
+  claim every day: Date {
+    if day != date { @is_open(day) == (old self).is_open(day) }
+  }
+
+  would_open = (is_open else @is_usually_open(date)) and not @is_open(date)
+  if would_open and date <= today { fail DayHasBegun {} }
+  if is_open is some(wanted) {
+    @exceptions[date] = wanted
+  } else {
+    _ = @exceptions.swap_remove(date)
+  }
+}
