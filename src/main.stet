@@ -8,10 +8,12 @@ import server/config
 import server/http
 import server/saved_state
 import ./adopter_routes
+import ./shelter_routes
 import ./sign_in
 import ./state { database }
 
 fn add_routes(edit router: http.Router<Text>) {
+  shelter_routes.add_routes(edit router)
   adopter_routes.add_routes(edit router)
   router.health("/healthz", () => true)
 }
@@ -21,7 +23,7 @@ fn main() {
   host = settings.host("HOST") else "127.0.0.1"
   port = settings.port("PORT") else 8080
   tokens = sign_in.employee_tokens()
-  http_config = http.Config { max_body: 65_536, logged_params: ["id"] }
+  http_config = http.Config { max_body: 65_536, logged_params: ["id", "date"] }
 
   // Check the settings first, since opening the data may upgrade it, and that can't be undone.
   http_config.validate(host)

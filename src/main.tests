@@ -1,6 +1,6 @@
 // These tests run the real server on a simulated network, disk and clock.
 import server/scenarios { anonymous, as_user, count_writes_containing, kill, start }
-import ./scenes { id_of, new_adopter, refusal, staff, vet }
+import ./scenes { id_of, new_adopter, put_settings, refusal, set_up, staff, vet }
 
 with scenarios
 
@@ -45,5 +45,41 @@ test "a new token takes the place of a lost one" {
     expect id_of(ann) == id
     expect lost.get("/me").status() == 401
     expect staff().post("/adopters/nobody/token", "").status() == 404
+  })
+}
+
+// ## The shelter
+
+test "staff enter the hold length and calendar, and everyone can read them" {
+  with_server(() => {
+    ann = new_adopter("ann")
+    expect refusal(ann.get("/shelter")) == "409 not_set_up"
+    set_up(5, closed: ["sunday", "monday", "sunday"], time_zone: "Pacific/Honolulu")
+    expect staff().put("/shelter/days/2027-12-25", `{"open":false}`).status() == 204
+    expect staff().put("/shelter/days/2027-03-07", `{"open":true}`).status() == 204
+    expect staff().put("/shelter/days/2027-04-01", `{"open":false}`).status() == 204
+    expect staff().delete("/shelter/days/2027-04-01").status() == 204
+
+    shown = ann.get("/shelter")
+    expect shown.int_at("hold_days") == 5
+    expect shown.text_at("today") == "2027-02-28"
+    expect shown.json_at("closed_weekdays") == `["monday","sunday"]`
+    expect shown.json_at("days")
+      == `[{"date":"2027-03-07","open":true},{"date":"2027-12-25","open":false}]`
+  })
+}
+
+test "settings that make no sense are refused" {
+  with_server(() => {
+    week = ["monday", "tuesday", "wednesday", "thursday", "friday", "saturday", "sunday"]
+    expect put_settings(0).status() == 400
+    expect put_settings(366).status() == 400
+    expect put_settings(3, closed: week).status() == 400
+    expect put_settings(3, closed: ["someday"]).status() == 400
+    expect put_settings(3, time_zone: "Mars/Olympus").status() == 400
+
+    set_up(3)
+    expect staff().put("/shelter/days/2027-02-30", `{"open":false}`).status() == 404
+    expect refusal(staff().put("/shelter/days/2027-02-27", `{"open":true}`)) == "409 day_has_begun"
   })
 }

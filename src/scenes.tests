@@ -26,3 +26,12 @@ pub fn new_adopter(name: Str) -> TestClient {
 }
 
 pub fn id_of(adopter: TestClient) -> Text { adopter.get("/me").text_at("id") }
+
+pub fn put_settings(hold_days: Int, closed: [Str] = [], time_zone: Str = "UTC") -> Reply {
+  settings = json.object().put("hold_days", hold_days).put("time_zone", time_zone)
+  staff().put("/shelter", settings.put("closed_weekdays", closed).finish())
+}
+
+pub fn set_up(hold_days: Int, closed: [Str] = [], time_zone: Str = "UTC") {
+  expect put_settings(hold_days, closed, time_zone).status() == 200
+}

@@ -3,6 +3,7 @@ import error
 import server/saved_state { Tx }
 import server/store
 import ./access { Role }
+import ./shelter { Shelter }
 
 pub type Name = Text where not it.is_blank() and it.char_count() <= 200
 
@@ -14,12 +15,26 @@ pub AdopterIndexes is store.Indexes<Text, Adopter> {
 }
 
 pub type State {
+  // This has one row, once staff have set the shelter up. As a field, every change would copy it.
+  shelters: store.Table<Text, Shelter> = store.Table(),
   pub adopters: store.Table<Text, Adopter, store.InMemory, AdopterIndexes> = store.Table(),
 }
 
 pub State is store.Tables
 
 pub const database = saved_state.Database<State>.new()
+
+const shelter_key = "shelter"
+
+pub fn State.find_shelter(self) -> Shelter? { @shelters.get(shelter_key) }
+pub fn State.put_shelter(edit self, take shelter: Shelter) { @shelters.put(shelter_key, shelter) }
+
+pub fn State.shelter(self) -> Shelter {
+  @find_shelter() else fail error.conflict(
+    "Staff have to enter the hold length and calendar first.",
+    code: "not_set_up",
+  )
+}
 
 pub State is saved_state.Stored {
   // A token may be replaced while a request that used it is still running.
@@ -29,8 +44,11 @@ pub State is saved_state.Stored {
   }
 
   fn rules(before: State, after: State, edit tx: Tx) {
-    State { adopters } = after  // A new table won't compile until it's listed here.
+    State { shelters, adopters } = after  // A new table won't compile until it's listed here.
     is_staff = tx.role == Role.staff.number
+
+    staff_set_up = is_staff or shelters.all_changes(before.shelters, (_, _, _) => false)
+    tx.guard_rule("only staff set the hold length and calendar", staff_set_up)
 
     staff_register = is_staff or adopters.all_changes(before.adopters, (_, _, _) => false)
     tx.guard_rule("only staff register adopters", staff_register)

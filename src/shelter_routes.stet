@@ -1,0 +1,85 @@
+// Staff enter the hold length and the calendar, and everyone may read them.
+import error
+import json { Json }
+import time { Date }
+import server/http { Request, Response, SignedIn }
+import server/verbs { Verbs }
+import ./access { AsStaff }
+import ./calendar { Calendar, ClosedWeekdays, DayHasBegun, Weekday }
+import ./shelter { HoldDays, local_date, Shelter, ZoneName }
+import ./state { database }
+
+pub fn add_routes(edit router: http.Router<Text>) {
+  router.read("GET /shelter", show)
+  router.write("PUT /shelter", set_up)
+  router.write("PUT /shelter/days/:date", set_day)
+  router.write("DELETE /shelter/days/:date", reset_day)
+}
+
+data DayView { date: Date, open: Bool }
+
+data ShelterView is Json {
+  hold_days: Int,
+  time_zone: Text,
+  closed_weekdays: List<Weekday>,
+  days: List<DayView>,
+  today: Date,
+}
+
+fn view(shelter: Shelter, now: Moment) -> ShelterView {
+  days = shelter.calendar.exceptions.map((date, open) => DayView { date, open })
+  ShelterView {
+    hold_days: shelter.hold_days,
+    time_zone: shelter.time_zone,
+    closed_weekdays: shelter.calendar.closed_weekdays(),
+    days: days.sorted_by(day => day.date),
+    today: shelter.today(now),
+  }
+}
+
+fn show(_: SignedIn<Text>, request: Request) -> ShelterView {
+  now = Clock.now()
+  database.read(request, state => view(state.shelter(), now))
+}
+
+data Settings is Json { hold_days: HoldDays, time_zone: ZoneName, closed_weekdays: ClosedWeekdays }
+
+fn set_up(staff: AsStaff, request: Request, settings: Settings) -> Response {
+  database.write(request, staff.caller, (state, tx) => {
+    today = local_date(settings.time_zone, tx.now)
+    var calendar = state.find_shelter()?.calendar else Calendar(settings.closed_weekdays, today)
+    calendar.set_week(settings.closed_weekdays, today)
+    shelter = Shelter { hold_days: settings.hold_days, time_zone: settings.time_zone, calendar }
+    state.put_shelter(shelter)
+    http.json_of(200, view(shelter, tx.now))
+  })
+}
+
+data Opening is Json { open: Bool }
+
+fn set_day(staff: AsStaff, request: Request, date: Date, opening: Opening) -> Response {
+  set_exception(staff, request, date, opening.open)
+}
+
+fn reset_day(staff: AsStaff, request: Request, date: Date) -> Response {
+  set_exception(staff, request, date, none)
+}
+
+const max_exceptions = 10_000
+
+fn set_exception(staff: AsStaff, request: Request, date: Date, is_open: Bool?) -> Response {
+  database.write(request, staff.caller, (state, tx) => {
+    var shelter = state.shelter()
+    is_new = is_open is not none and not shelter.calendar.exceptions.has(date)
+    if is_new and shelter.calendar.exceptions.size >= max_exceptions {
+      fail error.conflict("The calendar can't list any more dates.", code: "calendar_full")
+    }
+
+    shelter.calendar.set_exception(date, is_open, shelter.today(tx.now)) catch DayHasBegun(_) {
+      fail error.conflict("A closed day can't be opened once it has begun.", code: "day_has_begun")
+    }
+
+    state.put_shelter(shelter)
+    http.empty(204)
+  })
+}
