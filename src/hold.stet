@@ -1,0 +1,69 @@
+// When a stray's waiting period ends.
+import time { Date }
+import ./calendar { Calendar }
+import ./shelter { HoldDays }
+
+// The open days after the arrival day that have ended before `today`.
+pub spec fn full_open_days(calendar: Calendar, arrived_on: Date, today: Date) -> Int {
+  open_days_between(calendar, arrived_on.day_number(), today.day_number())
+}
+
+// This counts neither `first` nor `last`.
+spec fn open_days_between(calendar: Calendar, first: time.DayNumber, last: time.DayNumber) -> Int {
+  decreases last - first
+
+  if last - 1 <= first { return 0 }
+  is_open = calendar.is_open(Date.from_day_number(last - 1))
+  open_days_between(calendar, first, last - 1) + if is_open { 1 } else { 0 }
+}
+
+// Returns the first day on which the animal may be adopted.
+pub fn release_day(calendar: Calendar, arrived_on: Date, length: HoldDays) -> Date {
+  claim every today: Date {
+    (today >= result) == (full_open_days(calendar, arrived_on, today) >= length)
+  }
+
+  // Whatever the calendar says, an owner has that many whole days to come.
+  claim time.days_between(arrived_on, result) > length
+
+  first = arrived_on.day_number()
+  var day = next_day(first), counted = 0
+  while counted < length {
+    invariant day > first + counted and counted <= length
+    invariant counted == open_days_between(calendar, first, day)
+    invariant every earlier: time.DayNumber {
+      if earlier < day { open_days_between(calendar, first, earlier) < length }
+    }
+
+    if calendar.is_open(Date.from_day_number(day)) { counted += 1 }
+    day = next_day(day)
+  }
+
+  prove every later: time.DayNumber {
+    if later >= day { open_days_between(calendar, first, later) >= length }
+  } by {
+    count_never_falls(calendar, first, day, later)
+  }
+
+  Date.from_day_number(day)
+}
+
+fn next_day(day: time.DayNumber) -> time.DayNumber {
+  time.DayNumber.of(day + 1)
+    else panic("every week has an open day, so a hold ends before the year 10000")
+}
+
+proof fn count_never_falls(
+  calendar: Calendar,
+  first: time.DayNumber,
+  day: time.DayNumber,
+  later: time.DayNumber,
+) {
+  claim if day <= later {
+    open_days_between(calendar, first, day) <= open_days_between(calendar, first, later)
+  }
+
+  decreases later - day
+
+  if day < later { count_never_falls(calendar, first, day, later - 1) }
+}
