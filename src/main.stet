@@ -8,6 +8,7 @@ import server/config
 import server/http
 import server/saved_state
 import ./adopter_routes
+import ./animal_routes
 import ./shelter_routes
 import ./sign_in
 import ./state { database }
@@ -15,6 +16,7 @@ import ./state { database }
 fn add_routes(edit router: http.Router<Text>) {
   shelter_routes.add_routes(edit router)
   adopter_routes.add_routes(edit router)
+  animal_routes.add_routes(edit router)
   router.health("/healthz", () => true)
 }
 

@@ -1,6 +1,8 @@
 // These tests run the real server on a simulated network, disk and clock.
 import server/scenarios { anonymous, as_user, count_writes_containing, kill, start }
-import ./scenes { id_of, new_adopter, put_settings, refusal, set_up, staff, vet }
+import ./scenes {
+  id_of, new_adopter, new_animal, put_settings, refusal, set_clock, set_up, staff, vet,
+}
 
 with scenarios
 
@@ -81,5 +83,69 @@ test "settings that make no sense are refused" {
     set_up(3)
     expect staff().put("/shelter/days/2027-02-30", `{"open":false}`).status() == 404
     expect refusal(staff().put("/shelter/days/2027-02-27", `{"open":true}`)) == "409 day_has_begun"
+  })
+}
+
+// ## Arrivals
+
+fn release_on(animal: Str) -> Text { staff().get(animal).text_at("release_on") }
+
+test "an arrival needs a hold length and a calendar" {
+  with_server(() => {
+    expect refusal(staff().post("/animals", `{"description":"a dog"}`)) == "409 not_set_up"
+    expect staff().get("/animals").int_at("animals.size") == 0
+    expect staff().get("/animals/nobody").status() == 404
+  })
+}
+
+test "the arrival day is the date at the shelter" {
+  with_server(() => {
+    set_up(1, time_zone: "America/New_York")
+    set_clock("2027-03-02T23:59:00-05:00")
+    expect release_on(new_animal()) == "2027-03-04"
+    set_clock("2027-03-03T00:00:00-05:00")
+    expect release_on(new_animal()) == "2027-03-05"
+  })
+}
+
+test "a closure lengthens a hold, and a new week doesn't count the days that were closed" {
+  with_server(() => {
+    set_up(3, closed: ["wednesday"])
+    rex = new_animal()
+    expect release_on(rex) == "2027-03-06"
+
+    set_clock("2027-03-04T12:00:00Z")
+    set_up(3)
+    expect release_on(rex) == "2027-03-06"
+    expect staff().put("/shelter/days/2027-03-02", `{"open":false}`).status() == 204
+    expect release_on(rex) == "2027-03-07"
+  })
+}
+
+test "a longer hold applies to the animals that are here, and a shorter one doesn't" {
+  with_server(() => {
+    set_up(3)
+    rex = new_animal()
+    set_up(5)
+    expect release_on(rex) == "2027-03-07"
+    set_up(1)
+    expect release_on(rex) == "2027-03-05"
+    expect release_on(new_animal()) == "2027-03-03"
+  })
+}
+
+test "animals are listed in pages, in the order that they came" {
+  with_server(() => {
+    set_up(3)
+    animals = [new_animal(), new_animal(), new_animal()]
+    first = vet().get("/animals?limit=2")
+    second = vet().get("/animals?limit=2&from={first.text_at("next")}")
+    ids = [
+      first.text_at("animals.0.id"),
+      first.text_at("animals.1.id"),
+      second.text_at("animals.0.id"),
+    ]
+    expect ids.map(id => "/animals/{id}") == animals
+    expect second.json_at("next") == "null"
   })
 }

@@ -1,7 +1,8 @@
 // Helpers for the tests that run the real server on a simulated network, disk and clock. Each scene
 // begins on Monday 2027-03-01, just after 09:00 UTC.
 import json
-import server/scenarios { Reply, TestClient, as_user }
+import time
+import server/scenarios { Reply, TestClient, as_user, checkpoint, move_clock }
 
 const staff_token = "token-for-the-front-desk"
 const vet_token = "token-for-the-veterinarian"
@@ -34,4 +35,14 @@ pub fn put_settings(hold_days: Int, closed: [Str] = [], time_zone: Str = "UTC") 
 
 pub fn set_up(hold_days: Int, closed: [Str] = [], time_zone: Str = "UTC") {
   expect put_settings(hold_days, closed, time_zone).status() == 200
+}
+
+pub fn set_clock(timestamp: Str) {
+  wanted = time.parse(timestamp) else panic("that isn't a timestamp")
+  move_clock(wanted - Moment.from_ms(checkpoint().at))
+}
+
+// Returns the new animal's path.
+pub fn new_animal() -> Text {
+  "/animals/{staff().post("/animals", `{"description":"a dog"}`).text_at("id")}"
 }

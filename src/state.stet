@@ -3,6 +3,7 @@ import error
 import server/saved_state { Tx }
 import server/store
 import ./access { Role }
+import ./animal { Animal }
 import ./shelter { Shelter }
 
 pub type Name = Text where not it.is_blank() and it.char_count() <= 200
@@ -18,6 +19,7 @@ pub type State {
   // This has one row, once staff have set the shelter up. As a field, every change would copy it.
   shelters: store.Table<Text, Shelter> = store.Table(),
   pub adopters: store.Table<Text, Adopter, store.InMemory, AdopterIndexes> = store.Table(),
+  pub animals: store.Table<Text, Animal> = store.Table(),
 }
 
 pub State is store.Tables
@@ -36,6 +38,8 @@ pub fn State.shelter(self) -> Shelter {
   )
 }
 
+pub fn State.animal(self, id: Str) -> Animal { error.found(@animals.get(id)) }
+
 pub State is saved_state.Stored {
   // A token may be replaced while a request that used it is still running.
   fn check_caller(self, user: saved_state.AppUser, _now: Moment) {
@@ -44,7 +48,8 @@ pub State is saved_state.Stored {
   }
 
   fn rules(before: State, after: State, edit tx: Tx) {
-    State { shelters, adopters } = after  // A new table won't compile until it's listed here.
+    // A new table won't compile until it's listed here.
+    State { shelters, adopters, animals } = after
     is_staff = tx.role == Role.staff.number
 
     staff_set_up = is_staff or shelters.all_changes(before.shelters, (_, _, _) => false)
@@ -52,5 +57,17 @@ pub State is saved_state.Stored {
 
     staff_register = is_staff or adopters.all_changes(before.adopters, (_, _, _) => false)
     tx.guard_rule("only staff register adopters", staff_register)
+
+    true_arrivals = animals.all_changes(before.animals, (_, was, now) => match (was, now) {
+      (none, some(animal)) => is_staff
+        and before.find_shelter() is some(shelter)
+        and animal.arrived_on == shelter.today(tx.now)
+        and animal.hold_days_at_arrival == shelter.hold_days
+      (some(earlier), some(animal)) => animal.arrived_on == earlier.arrived_on
+        and animal.hold_days_at_arrival == earlier.hold_days_at_arrival
+      (_, none) => false
+    })
+
+    tx.guard_rule("a hold starts when staff record the arrival, and stays on record", true_arrivals)
   }
 }

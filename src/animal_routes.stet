@@ -1,0 +1,62 @@
+// Staff record arrivals, and everyone may see the animals.
+import json { Json }
+import time { Date }
+import server/http { Created, Reply, Request, Response, SignedIn }
+import server/verbs { Verbs }
+import ./access { AsStaff }
+import ./adopter_routes { PageSize }
+import ./animal { Animal, Description }
+import ./shelter { Shelter }
+import ./state { database }
+
+pub fn add_routes(edit router: http.Router<Text>) {
+  router.write("POST /animals", record_arrival)
+  router.read("GET /animals", list)
+  router.read("GET /animals/:id", show)
+}
+
+// Adopters see this too, so it names nobody.
+data AnimalView { id: Text, description: Text, arrived_on: Date, hold_days: Int, release_on: Date }
+
+AnimalView is Json { writes_null = true }
+
+fn view(id: Str, animal: Animal, shelter: Shelter) -> AnimalView {
+  AnimalView {
+    id,
+    description: animal.description,
+    arrived_on: animal.arrived_on,
+    hold_days: animal.hold_days(shelter),
+    release_on: animal.release_day(shelter),
+  }
+}
+
+data Arrival is Json { description: Description }
+
+fn record_arrival(staff: AsStaff, request: Request, arrival: Arrival) -> Response {
+  database.write(request, staff.caller, (state, tx) => {
+    shelter = state.shelter()
+    id = tx.new_id()
+    animal = Animal.arrive(arrival.description, shelter, shelter.today(tx.now))
+    state.animals.insert(id, animal)
+    Created(view(id, animal, shelter)).respond()
+  })
+}
+
+data Wanted is http.Query { from: Text = "", limit: PageSize = 50 }
+
+data AnimalPage { animals: List<AnimalView>, next: Text? }
+AnimalPage is Json { writes_null = true }
+
+fn list(_: SignedIn<Text>, request: Request, wanted: Wanted) -> AnimalPage {
+  database.read(request, state => {
+    // No animal can arrive before the shelter is set up.
+    shelter = state.find_shelter() else return AnimalPage { animals: [], next: none }
+    rows = state.animals.all()
+    page = rows.page(wanted.from, wanted.limit, (id, animal) => view(id, animal, shelter))
+    AnimalPage { animals: page.items, next: page.next }
+  })
+}
+
+fn show(_: SignedIn<Text>, request: Request, id: Str) -> AnimalView {
+  database.read(request, state => view(id, state.animal(id), state.shelter()))
+}
