@@ -28,12 +28,12 @@ fn register(staff: AsStaff, request: Request, new: NewAdopter) -> Response {
 }
 
 pub type PageSize = Int where 1 <= it <= 200
-data Wanted is http.Query { from: Text = "", limit: PageSize = 50 }
+pub data PageWanted is http.Query { from: Text = "", limit: PageSize = 50 }
 
 data AdopterPage { adopters: List<AdopterView>, next: Text? }
 AdopterPage is Json { writes_null = true }
 
-fn list(_: AsStaff, request: Request, wanted: Wanted) -> AdopterPage {
+fn list(_: AsStaff, request: Request, wanted: PageWanted) -> AdopterPage {
   database.read(request, state => {
     page = state.adopters.all()
       .page(wanted.from, wanted.limit, (id, adopter) => { AdopterView { id, name: adopter.name } })

@@ -2,6 +2,7 @@
 import time { Date }
 import server/store
 import ./hold
+import ./refusal { Refusal }
 import ./shelter { HoldDays, Shelter }
 
 pub type Description = Text where not it.is_blank() and it.char_count() <= 2_000
@@ -10,9 +11,15 @@ pub type Animal {
   pub readonly description: Description,
   pub readonly arrived_on: Date,
   pub readonly hold_days_at_arrival: HoldDays,
+  pub readonly queue: List<Text> = [],  // adopters' ids, the earliest first
 }
+  // Nobody has two places.
+  // allow(slow-guard): a queue has at most max_queue adopters
+  claim every adopter in @queue { @queue.count(other => other == adopter) == 1 }
 
 pub Animal is store.Row
+
+// ## The waiting period
 
 pub fn Animal.arrive(description: Description, shelter: Shelter, today: Date) -> Animal {
   claim result.arrived_on == today and result.hold_days_at_arrival == shelter.hold_days
@@ -35,4 +42,37 @@ pub fn Animal.release_day(self, shelter: Shelter) -> Date {
   claim every today: Date { (today >= result) == @has_waited(shelter, today) }
 
   hold.release_day(shelter.calendar, @arrived_on, @hold_days(shelter))
+}
+
+// ## The queue
+
+const max_queue = 1_000
+
+// The first place is 1.
+pub fn Animal.place_of(self, adopter: Str) -> Int? {
+  claim if result is some(place) {
+    1 <= place <= @queue.size and @queue[place - 1] == adopter
+  } else {
+    not @queue.has(adopter)
+  }
+
+  (try @queue.find(adopter)) + 1
+}
+
+// Someone who is already waiting keeps their place.
+pub fn Animal.join(edit self, adopter: Str) {
+  claim if succeeds { @queue.has(adopter) }
+  claim self == old self or self == Animal { ..old self, queue: old @queue + [adopter] }
+
+  if @queue.has(adopter) { return }
+  if @queue.size >= max_queue { fail Refusal.queue_full }
+  @queue.push(adopter)
+}
+
+pub fn Animal.leave(edit self, adopter: Str) {
+  claim succeeds == (old @queue).has(adopter)
+  claim @queue == (old @queue).filter(other => other != adopter)
+
+  if not @queue.has(adopter) { fail Refusal.not_in_queue }
+  @queue.retain(other => other != adopter)
 }

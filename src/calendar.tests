@@ -1,4 +1,4 @@
-import ./dates { march }
+import ./samples { march }
 
 // The days from 2 to 14 March that are closed.
 fn closed_days(calendar: Calendar) -> List<Int> {

@@ -1,4 +1,4 @@
-import ./dates { march }
+import ./samples { march }
 
 test "neither the arrival day nor the release day counts" {
   expect release_day(Calendar([], march(1)), march(2), 1) == march(4)

@@ -46,3 +46,8 @@ pub fn set_clock(timestamp: Str) {
 pub fn new_animal() -> Text {
   "/animals/{staff().post("/animals", `{"description":"a dog"}`).text_at("id")}"
 }
+
+// Returns the adopter's place in the queue.
+pub fn join(adopter: TestClient, animal: Str) -> Int {
+  adopter.put("{animal}/place", "").int_at("place")
+}

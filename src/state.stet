@@ -4,6 +4,7 @@ import server/saved_state { Tx }
 import server/store
 import ./access { Role }
 import ./animal { Animal }
+import ./refusal { Refusal }
 import ./shelter { Shelter }
 
 pub type Name = Text where not it.is_blank() and it.char_count() <= 200
@@ -15,11 +16,19 @@ pub AdopterIndexes is store.Indexes<Text, Adopter> {
   fn add_keys(edit self, _id: Text, adopter: Adopter) { @token_hash.add_unique(adopter.token_hash) }
 }
 
+pub data AnimalIndexes { adopter: store.Index<Text> }
+
+pub AnimalIndexes is store.Indexes<Text, Animal> {
+  fn add_keys(edit self, _id: Text, animal: Animal) {
+    for adopter in animal.queue { @adopter.add(adopter) }
+  }
+}
+
 pub type State {
   // This has one row, once staff have set the shelter up. As a field, every change would copy it.
   shelters: store.Table<Text, Shelter> = store.Table(),
   pub adopters: store.Table<Text, Adopter, store.InMemory, AdopterIndexes> = store.Table(),
-  pub animals: store.Table<Text, Animal> = store.Table(),
+  pub animals: store.Table<Text, Animal, store.InMemory, AnimalIndexes> = store.Table(),
 }
 
 pub State is store.Tables
@@ -39,6 +48,14 @@ pub fn State.shelter(self) -> Shelter {
 }
 
 pub fn State.animal(self, id: Str) -> Animal { error.found(@animals.get(id)) }
+
+// Returns the animal as it is afterward.
+pub fn State.edit_animal(edit self, id: Str, change: fn(edit Animal) fails Refusal) -> Animal {
+  var animal = @animal(id)
+  change(edit animal) catch refusal { fail refusal.error() }
+  @animals.put(id, animal)
+  animal
+}
 
 pub State is saved_state.Stored {
   // A token may be replaced while a request that used it is still running.
@@ -69,5 +86,22 @@ pub State is saved_state.Stored {
     })
 
     tx.guard_rule("a hold starts when staff record the arrival, and stays on record", true_arrivals)
+
+    fair_queues = animals.all_changes(before.animals, (_, was, now) => {
+      is_fair_queue_change(was?.queue else [], now?.queue else [], tx)
+    })
+
+    tx.guard_rule("adopters join at the back, and only they or staff give up a place", fair_queues)
   }
+}
+
+fn is_fair_queue_change(before: [Text], after: [Text], tx: Tx) -> Bool {
+  if after.size >= before.size {
+    return after == before or (tx.role == Role.adopter.number and after == before + [tx.user_id])
+  }
+
+  var gap = 0
+  while gap < after.size and after[gap] == before[gap] { gap += 1 }
+
+  after[gap..] == before[gap + 1..] and (tx.role == Role.staff.number or before[gap] == tx.user_id)
 }

@@ -1,21 +1,15 @@
 // These tests break each rule in `State.rules` on purpose. The routes never do, so nothing else
 // would notice if a rule were weakened or removed.
-import ./calendar { Calendar }
-import ./dates { march }
+import ./samples { march, rex, two_day_shelter }
 
-fn two_day_shelter() -> Shelter {
-  Shelter { hold_days: 2, time_zone: "UTC", calendar: Calendar([], march(1)) }
-}
-
-// Rex arrived on 1 March, so his hold ends on the 4th.
-fn state_with_rex() -> State {
+fn state_with_rex(queue: [Str] = []) -> State {
   var state = State {}
   state.put_shelter(two_day_shelter())
-  state.animals.put("rex", Animal.arrive("a dog", two_day_shelter(), march(1)))
+  state.animals.put("rex", rex(queue))
   state
 }
 
-// Returns the name of the rule that this edit breaks on 4 March, if there is one.
+// Returns the name of the rule that this edit breaks on 4 March, if there is one. Ann makes it.
 fn broken_rule(before: State, role: Role, make_edit: fn(edit State)) -> Text? {
   var after = copy before, tx = saved_state.fake_tx("ann", march(4).start_of_day(), role.number)
   make_edit(edit after)
@@ -53,4 +47,24 @@ test "a hold starts when staff record the arrival, and stays on record" {
   expect broken_rule(before, :staff, state => state.animals.put("rex", hurried)) == rule
   expect broken_rule(before, :staff, state => state.animals.put("rex", cat)) == rule
   expect broken_rule(before, :staff, state => state.animals.remove("rex")) == rule
+}
+
+fn may_change_queue(role: Role, before: [Str], after: [Str]) -> Bool {
+  broken = broken_rule(state_with_rex(before), role, state => state.animals.put("rex", rex(after)))
+  expect broken is none
+    or broken == "adopters join at the back, and only they or staff give up a place"
+  broken is none
+}
+
+test "adopters join at the back, and only they or staff give up a place" {
+  expect may_change_queue(:adopter, ["bo"], ["bo", "ann"])
+  expect may_change_queue(:adopter, ["bo", "ann", "cy"], ["bo", "cy"])
+  expect may_change_queue(:staff, ["bo", "cy"], ["cy"])
+  expect not may_change_queue(:adopter, ["bo"], ["ann", "bo"])
+  expect not may_change_queue(:adopter, ["bo"], ["bo", "cy"])
+  expect not may_change_queue(:adopter, ["bo", "ann"], ["ann"])
+  expect not may_change_queue(:adopter, ["ann", "bo", "cy"], ["cy", "bo"])
+  expect not may_change_queue(:staff, ["bo", "cy"], ["cy", "bo"])
+  expect not may_change_queue(:staff, ["bo"], ["bo", "ann"])
+  expect not may_change_queue(:veterinarian, ["bo", "cy"], ["cy"])
 }

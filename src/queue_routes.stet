@@ -1,0 +1,71 @@
+// Adopters join an animal's queue and check their place, and staff see who is in it.
+import json { Json }
+import server/http { Request, Response }
+import server/verbs { Verbs }
+import ./access { AsAdopter, AsStaff }
+import ./adopter_routes { AdopterView, PageWanted }
+import ./animal { Animal }
+import ./refusal { Refusal }
+import ./state { database }
+
+pub fn add_routes(edit router: http.Router<Text>) {
+  router.write("PUT /animals/:id/place", join)
+  router.read("GET /animals/:id/place", show_place)
+  router.write("DELETE /animals/:id/place", leave)
+  router.read("GET /me/places", list_places)
+  router.read("GET /animals/:id/queue", show_queue)
+  router.write("DELETE /animals/:id/queue/:adopter", remove_adopter)
+}
+
+data PlaceView { animal: Text, place: Int }
+PlaceView is Json { writes_null = true }
+
+fn view(id: Str, animal: Animal, adopter: Str) -> PlaceView {
+  place = animal.place_of(adopter) else fail Refusal.not_in_queue.error()
+  PlaceView { animal: id, place }
+}
+
+fn join(adopter: AsAdopter, request: Request, id: Str) -> Response {
+  database.write(request, adopter.caller, (state, tx) => {
+    joined = state.edit_animal(id, animal => animal.join(tx.user_id))
+    http.json_of(200, view(id, joined, tx.user_id))
+  })
+}
+
+fn show_place(adopter: AsAdopter, request: Request, id: Str) -> PlaceView {
+  database.read(request, state => view(id, state.animal(id), adopter.caller.id))
+}
+
+fn leave(adopter: AsAdopter, request: Request, id: Str) -> Response {
+  database.write(request, adopter.caller, (state, tx) => {
+    _ = state.edit_animal(id, animal => animal.leave(tx.user_id))
+    http.empty(204)
+  })
+}
+
+data PlacePage { places: List<PlaceView>, next: Text? }
+PlacePage is Json { writes_null = true }
+
+fn list_places(adopter: AsAdopter, request: Request, wanted: PageWanted) -> PlacePage {
+  database.read(request, state => {
+    rows = state.animals.all_with_key(it => it.adopter, adopter.caller.id)
+    page = rows.page(wanted.from, wanted.limit, (id, animal) => view(id, animal, adopter.caller.id))
+    PlacePage { places: page.items, next: page.next }
+  })
+}
+
+data QueueView is Json { queue: List<AdopterView> }
+
+fn show_queue(_: AsStaff, request: Request, id: Str) -> QueueView {
+  database.read(request, state => {
+    QueueView { queue: state.animal(id).queue.map(adopter => adopter_routes.view(state, adopter)) }
+  })
+}
+
+// Without this, an adopter who never comes would hold up everyone behind them.
+fn remove_adopter(staff: AsStaff, request: Request, id: Str, adopter: Str) -> Response {
+  database.write(request, staff.caller, (state, _) => {
+    _ = state.edit_animal(id, animal => animal.leave(adopter))
+    http.empty(204)
+  })
+}
