@@ -6,7 +6,8 @@ import server/auth
 import server/http { Created, Reply, Request, Response }
 import server/verbs { Verbs }
 import ./access { AsAdopter, AsStaff }
-import ./state { Adopter, database, Name, State }
+import ./animal { Name }
+import ./state { Adopter, database, State }
 
 pub fn add_routes(edit router: http.Router<Text>) {
   router.write("POST /adopters", register)

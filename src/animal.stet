@@ -7,17 +7,39 @@ import ./shelter { HoldDays, Shelter }
 
 pub type Description = Text where not it.is_blank() and it.char_count() <= 2_000
 
+pub type Name = Text where not it.is_blank() and it.char_count() <= 200
+
+pub type Recipient = owner(Name)
+pub data Departure { to: Recipient, at: Moment, recorded_by: Text }
+
 pub type Animal {
   pub readonly description: Description,
   pub readonly arrived_on: Date,
   pub readonly hold_days_at_arrival: HoldDays,
   pub readonly queue: List<Text> = [],  // adopters' ids, the earliest first
+  pub readonly departure: Departure? = none,
 }
   // Nobody has two places.
   // allow(slow-guard): a queue has at most max_queue adopters
   claim every adopter in @queue { @queue.count(other => other == adopter) == 1 }
 
 pub Animal is store.Row
+
+pub type Status = in_care | reclaimed
+
+pub fn Animal.status(self) -> Status {
+  match @departure?.to {
+    none => :in_care
+    some(:owner(_)) => :reclaimed
+  }
+}
+
+fn Animal.check_in_care(self) {
+  match @status() {
+    :in_care => {}
+    :reclaimed => fail Refusal.reclaimed
+  }
+}
 
 // ## The waiting period
 
@@ -28,7 +50,7 @@ pub fn Animal.arrive(description: Description, shelter: Shelter, today: Date) ->
 }
 
 // Shortening the shelter's hold doesn't cut short one that has begun.
-pub fn Animal.hold_days(self, shelter: Shelter) -> HoldDays {
+fn Animal.hold_days(self, shelter: Shelter) -> HoldDays {
   max(@hold_days_at_arrival, shelter.hold_days)
 }
 
@@ -64,15 +86,29 @@ pub fn Animal.join(edit self, adopter: Str) {
   claim if succeeds { @queue.has(adopter) }
   claim self == old self or self == Animal { ..old self, queue: old @queue + [adopter] }
 
+  @check_in_care()
   if @queue.has(adopter) { return }
   if @queue.size >= max_queue { fail Refusal.queue_full }
   @queue.push(adopter)
 }
 
 pub fn Animal.leave(edit self, adopter: Str) {
-  claim succeeds == (old @queue).has(adopter)
-  claim @queue == (old @queue).filter(other => other != adopter)
+  claim succeeds == (old @departure is none and (old @queue).has(adopter))
+  claim if succeeds { @queue == (old @queue).filter(other => other != adopter) }
 
+  @check_in_care()
   if not @queue.has(adopter) { fail Refusal.not_in_queue }
   @queue.retain(other => other != adopter)
+}
+
+// ## Leaving the shelter
+
+// The queue stays as it was, so that those in it can find out what happened.
+pub fn Animal.reclaim(edit self, owner: Name, now: Moment, recorded_by: Str) {
+  // Nothing stands in an owner's way while the animal is here.
+  claim succeeds == (old @departure is none)
+  claim if succeeds { @departure?.to == :owner(owner) } else { self == old self }
+
+  @check_in_care()
+  @departure = Departure { to: :owner(owner), at: now, recorded_by }
 }

@@ -5,7 +5,7 @@ import server/http { Created, Reply, Request, Response, SignedIn }
 import server/verbs { Verbs }
 import ./access { AsStaff }
 import ./adopter_routes { PageSize }
-import ./animal { Animal, Description }
+import ./animal { Animal, Description, Status }
 import ./shelter { Shelter }
 import ./state { database }
 
@@ -16,17 +16,26 @@ pub fn add_routes(edit router: http.Router<Text>) {
 }
 
 // Adopters see this too, so it names nobody.
-data AnimalView { id: Text, description: Text, arrived_on: Date, hold_days: Int, release_on: Date }
+data AnimalView {
+  id: Text,
+  description: Text,
+  status: Status,
+  arrived_on: Date,
+  release_on: Date?,  // none once it has left
+  queue_size: Int,
+}
 
 AnimalView is Json { writes_null = true }
 
 fn view(id: Str, animal: Animal, shelter: Shelter) -> AnimalView {
+  is_in_care = animal.status() is :in_care
   AnimalView {
     id,
     description: animal.description,
+    status: animal.status(),
     arrived_on: animal.arrived_on,
-    hold_days: animal.hold_days(shelter),
-    release_on: animal.release_day(shelter),
+    release_on: if is_in_care { animal.release_day(shelter) } else { none },
+    queue_size: if is_in_care { animal.queue.size } else { 0 },
   }
 }
 
@@ -42,7 +51,7 @@ fn record_arrival(staff: AsStaff, request: Request, arrival: Arrival) -> Respons
   })
 }
 
-data Wanted is http.Query { from: Text = "", limit: PageSize = 50 }
+data Wanted is http.Query { status: Status = :in_care, from: Text = "", limit: PageSize = 50 }
 
 data AnimalPage { animals: List<AnimalView>, next: Text? }
 AnimalPage is Json { writes_null = true }
@@ -51,7 +60,7 @@ fn list(_: SignedIn<Text>, request: Request, wanted: Wanted) -> AnimalPage {
   database.read(request, state => {
     // No animal can arrive before the shelter is set up.
     shelter = state.find_shelter() else return AnimalPage { animals: [], next: none }
-    rows = state.animals.all()
+    rows = state.animals.all_with_key(it => it.status, wanted.status.name)
     page = rows.page(wanted.from, wanted.limit, (id, animal) => view(id, animal, shelter))
     AnimalPage { animals: page.items, next: page.next }
   })

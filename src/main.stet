@@ -9,6 +9,7 @@ import server/http
 import server/saved_state
 import ./adopter_routes
 import ./animal_routes
+import ./departure_routes
 import ./queue_routes
 import ./shelter_routes
 import ./sign_in
@@ -19,6 +20,7 @@ fn add_routes(edit router: http.Router<Text>) {
   adopter_routes.add_routes(edit router)
   animal_routes.add_routes(edit router)
   queue_routes.add_routes(edit router)
+  departure_routes.add_routes(edit router)
   router.health("/healthz", () => true)
 }
 

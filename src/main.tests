@@ -2,7 +2,8 @@
 import tasks
 import server/scenarios { anonymous, as_user, count_writes_containing, kill, start }
 import ./scenes {
-  id_of, join, new_adopter, new_animal, put_settings, refusal, set_clock, set_up, staff, vet,
+  id_of, join, new_adopter, new_animal, put_settings, reclaim, refusal, set_clock, set_up, staff,
+  vet,
 }
 
 with scenarios
@@ -183,5 +184,40 @@ test "adopters who join at the same time each get a place of their own" {
     places = simulate(only: [], () => tasks.map_index(3, i => join(adopters[i], rex)))
     expect places.sorted() == [1, 2, 3]
     expect adopters.map(adopter => adopter.get("{rex}/place").int_at("place")) == places
+  })
+}
+
+// ## Reclaims
+
+test "a reclaim ends the queue, and those in it are told" {
+  with_server(() => {
+    set_up(3)
+    rex = new_animal()
+    (ann, bo) = (new_adopter("ann"), new_adopter("bo"))
+    expect join(ann, rex) == 1
+    expect staff().get("{rex}/departure").status() == 404
+    expect reclaim(rex).status() == 200
+
+    departure = staff().get("{rex}/departure")
+    expect departure.text_at("owner") == "Olga" and departure.text_at("recorded_by") == "staff:sam"
+    place = ann.get("{rex}/place")
+    expect place.text_at("status") == "reclaimed" and place.json_at("place") == "null"
+    expect staff().get("{rex}/queue").int_at("queue.size") == 0
+    expect ann.get("/animals").int_at("animals.size") == 0
+    expect ann.get("/animals?status=reclaimed").json_at("animals.0.release_on") == "null"
+
+    expect refusal(bo.put("{rex}/place", "")) == "409 reclaimed"
+    expect refusal(ann.delete("{rex}/place")) == "409 reclaimed"
+    expect refusal(reclaim(rex)) == "409 reclaimed"
+  })
+}
+
+test "the time zone can change only while no animal is in care" {
+  with_server(() => {
+    set_up(3)
+    rex = new_animal()
+    expect refusal(put_settings(3, time_zone: "Asia/Tokyo")) == "409 animals_in_care"
+    expect reclaim(rex).status() == 200
+    set_up(3, time_zone: "Asia/Tokyo")
   })
 }

@@ -17,12 +17,19 @@ pub fn add_routes(edit router: http.Router<Text>) {
   router.write("DELETE /animals/:id/queue/:adopter", remove_adopter)
 }
 
-data PlaceView { animal: Text, place: Int }
+type Standing = waiting | reclaimed
+
+data PlaceView { animal: Text, status: Standing, place: Int? }
 PlaceView is Json { writes_null = true }
 
 fn view(id: Str, animal: Animal, adopter: Str) -> PlaceView {
   place = animal.place_of(adopter) else fail Refusal.not_in_queue.error()
-  PlaceView { animal: id, place }
+  status: Standing = match animal.departure?.to {
+    none => :waiting
+    some(:owner(_)) => :reclaimed
+  }
+
+  PlaceView { animal: id, status, place: if status is :waiting { place } else { none } }
 }
 
 fn join(adopter: AsAdopter, request: Request, id: Str) -> Response {
@@ -58,7 +65,9 @@ data QueueView is Json { queue: List<AdopterView> }
 
 fn show_queue(_: AsStaff, request: Request, id: Str) -> QueueView {
   database.read(request, state => {
-    QueueView { queue: state.animal(id).queue.map(adopter => adopter_routes.view(state, adopter)) }
+    animal = state.animal(id)
+    if animal.status() is not :in_care { return QueueView { queue: [] } }
+    QueueView { queue: animal.queue.map(adopter => adopter_routes.view(state, adopter)) }
   })
 }
 

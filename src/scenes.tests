@@ -51,3 +51,5 @@ pub fn new_animal() -> Text {
 pub fn join(adopter: TestClient, animal: Str) -> Int {
   adopter.put("{animal}/place", "").int_at("place")
 }
+
+pub fn reclaim(animal: Str) -> Reply { staff().post("{animal}/reclaim", `{"owner":"Olga"}`) }

@@ -3,11 +3,9 @@ import error
 import server/saved_state { Tx }
 import server/store
 import ./access { Role }
-import ./animal { Animal }
+import ./animal { Animal, Name, Status }
 import ./refusal { Refusal }
 import ./shelter { Shelter }
-
-pub type Name = Text where not it.is_blank() and it.char_count() <= 200
 
 pub data Adopter { name: Name, token_hash: Text }
 pub data AdopterIndexes { token_hash: store.Index<Text> }
@@ -16,10 +14,11 @@ pub AdopterIndexes is store.Indexes<Text, Adopter> {
   fn add_keys(edit self, _id: Text, adopter: Adopter) { @token_hash.add_unique(adopter.token_hash) }
 }
 
-pub data AnimalIndexes { adopter: store.Index<Text> }
+pub data AnimalIndexes { status: store.Index<Text>, adopter: store.Index<Text> }
 
 pub AnimalIndexes is store.Indexes<Text, Animal> {
   fn add_keys(edit self, _id: Text, animal: Animal) {
+    @status.add(animal.status().name)
     for adopter in animal.queue { @adopter.add(adopter) }
   }
 }
@@ -48,6 +47,10 @@ pub fn State.shelter(self) -> Shelter {
 }
 
 pub fn State.animal(self, id: Str) -> Animal { error.found(@animals.get(id)) }
+
+pub fn State.has_animals_in_care(self) -> Bool {
+  @animals.count_by(it => it.status, Status.in_care.name) > 0
+}
 
 // Returns the animal as it is afterward.
 pub fn State.edit_animal(edit self, id: Str, change: fn(edit Animal) fails Refusal) -> Animal {
@@ -92,6 +95,13 @@ pub State is saved_state.Stored {
     })
 
     tx.guard_rule("adopters join at the back, and only they or staff give up a place", fair_queues)
+
+    leaves_once = animals.all_old_rows(before.animals, animal => animal.departure is none)
+    tx.guard_rule("nothing changes once an animal has left", leaves_once)
+
+    staff_release =
+      is_staff or animals.all_changes(before.animals, (_, _, now) => now?.departure is none)
+    tx.guard_rule("only staff let an animal leave", staff_release)
   }
 }
 

@@ -68,3 +68,20 @@ test "adopters join at the back, and only they or staff give up a place" {
   expect not may_change_queue(:staff, ["bo"], ["bo", "ann"])
   expect not may_change_queue(:veterinarian, ["bo", "cy"], ["cy"])
 }
+
+fn reclaim_rex(edit state: State) {
+  _ = state.edit_animal("rex", animal => animal.reclaim("Olga", Moment.epoch(), "sam"))
+}
+
+test "only staff let an animal leave" {
+  role = each(Role.all)
+  broken = broken_rule(state_with_rex(), role, state => reclaim_rex(edit state))
+  expect broken == if role is :staff { none } else { "only staff let an animal leave" }
+}
+
+test "nothing changes once an animal has left" {
+  var before = state_with_rex()
+  reclaim_rex(edit before)
+  expect broken_rule(before, :staff, state => state.animals.put("rex", rex([])))
+    == "nothing changes once an animal has left"
+}
