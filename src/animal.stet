@@ -9,7 +9,7 @@ pub type Description = Text where not it.is_blank() and it.char_count() <= 2_000
 
 pub type Name = Text where not it.is_blank() and it.char_count() <= 200
 
-pub type Recipient = owner(Name)
+pub type Recipient = owner(Name) | adopter(Text)
 pub data Departure { to: Recipient, at: Moment, recorded_by: Text }
 
 pub type Animal {
@@ -23,14 +23,18 @@ pub type Animal {
   // allow(slow-guard): a queue has at most max_queue adopters
   claim every adopter in @queue { @queue.count(other => other == adopter) == 1 }
 
+  // Whoever adopted it was first in the queue.
+  claim if @departure?.to is some(:adopter(adopter)) { @queue.first() == adopter }
+
 pub Animal is store.Row
 
-pub type Status = in_care | reclaimed
+pub type Status = in_care | reclaimed | adopted
 
 pub fn Animal.status(self) -> Status {
   match @departure?.to {
     none => :in_care
     some(:owner(_)) => :reclaimed
+    some(:adopter(_)) => :adopted
   }
 }
 
@@ -38,6 +42,7 @@ fn Animal.check_in_care(self) {
   match @status() {
     :in_care => {}
     :reclaimed => fail Refusal.reclaimed
+    :adopted => fail Refusal.adopted
   }
 }
 
@@ -111,4 +116,31 @@ pub fn Animal.reclaim(edit self, owner: Name, now: Moment, recorded_by: Str) {
 
   @check_in_care()
   @departure = Departure { to: :owner(owner), at: now, recorded_by }
+}
+
+// Fails unless the animal may go to an adopter today.
+fn Animal.check_adoptable(self, shelter: Shelter, today: Date) {
+  claim succeeds == (@departure is none and @has_waited(shelter, today))
+
+  @check_in_care()
+  if today < @release_day(shelter) { fail Refusal.stray_hold }
+}
+
+pub fn Animal.is_adoptable(self, shelter: Shelter, today: Date) -> Bool {
+  @check_adoptable(shelter, today) catch _ { return false }
+  true
+}
+
+// Staff name the adopter in front of them, so a queue that has just changed can't put the animal
+// down as someone else's.
+pub fn Animal.hand_over(edit self, adopter: Str, shelter: Shelter, now: Moment, recorded_by: Str) {
+  claim succeeds
+    == (old @departure is none
+      and (old self).has_waited(shelter, shelter.today(now))
+      and (old @queue).first() == adopter)
+  claim if succeeds { @departure?.to == :adopter(adopter) } else { self == old self }
+
+  @check_adoptable(shelter, shelter.today(now))
+  if @queue.first() != adopter { fail Refusal.not_first_in_queue }
+  @departure = Departure { to: :adopter(adopter), at: now, recorded_by }
 }

@@ -22,12 +22,13 @@ data AnimalView {
   status: Status,
   arrived_on: Date,
   release_on: Date?,  // none once it has left
+  adoptable: Bool,
   queue_size: Int,
 }
 
 AnimalView is Json { writes_null = true }
 
-fn view(id: Str, animal: Animal, shelter: Shelter) -> AnimalView {
+fn view(id: Str, animal: Animal, shelter: Shelter, today: Date) -> AnimalView {
   is_in_care = animal.status() is :in_care
   AnimalView {
     id,
@@ -35,6 +36,7 @@ fn view(id: Str, animal: Animal, shelter: Shelter) -> AnimalView {
     status: animal.status(),
     arrived_on: animal.arrived_on,
     release_on: if is_in_care { animal.release_day(shelter) } else { none },
+    adoptable: animal.is_adoptable(shelter, today),
     queue_size: if is_in_care { animal.queue.size } else { 0 },
   }
 }
@@ -45,9 +47,10 @@ fn record_arrival(staff: AsStaff, request: Request, arrival: Arrival) -> Respons
   database.write(request, staff.caller, (state, tx) => {
     shelter = state.shelter()
     id = tx.new_id()
-    animal = Animal.arrive(arrival.description, shelter, shelter.today(tx.now))
+    today = shelter.today(tx.now)
+    animal = Animal.arrive(arrival.description, shelter, today)
     state.animals.insert(id, animal)
-    Created(view(id, animal, shelter)).respond()
+    Created(view(id, animal, shelter, today)).respond()
   })
 }
 
@@ -57,15 +60,21 @@ data AnimalPage { animals: List<AnimalView>, next: Text? }
 AnimalPage is Json { writes_null = true }
 
 fn list(_: SignedIn<Text>, request: Request, wanted: Wanted) -> AnimalPage {
+  now = Clock.now()
   database.read(request, state => {
     // No animal can arrive before the shelter is set up.
     shelter = state.find_shelter() else return AnimalPage { animals: [], next: none }
+    today = shelter.today(now)
     rows = state.animals.all_with_key(it => it.status, wanted.status.name)
-    page = rows.page(wanted.from, wanted.limit, (id, animal) => view(id, animal, shelter))
+    page = rows.page(wanted.from, wanted.limit, (id, animal) => view(id, animal, shelter, today))
     AnimalPage { animals: page.items, next: page.next }
   })
 }
 
 fn show(_: SignedIn<Text>, request: Request, id: Str) -> AnimalView {
-  database.read(request, state => view(id, state.animal(id), state.shelter()))
+  now = Clock.now()
+  database.read(request, state => {
+    (animal, shelter) = (state.animal(id), state.shelter())
+    view(id, animal, shelter, shelter.today(now))
+  })
 }

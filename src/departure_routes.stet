@@ -4,22 +4,30 @@ import json { Json }
 import server/http { Request, Response }
 import server/verbs { Verbs }
 import ./access { AsStaff }
+import ./adopter_routes { AdopterView }
 import ./animal { Animal, Name, Status }
-import ./state { database }
+import ./state { database, State }
 
 pub fn add_routes(edit router: http.Router<Text>) {
   router.write("POST /animals/:id/reclaim", reclaim)
+  router.write("POST /animals/:id/handover", hand_over)
   router.read("GET /animals/:id/departure", show)
 }
 
-data DepartureView is Json { status: Status, owner: Text?, at: Moment, recorded_by: Text }
+data DepartureView is Json {
+  status: Status,
+  owner: Text?,
+  adopter: AdopterView?,
+  at: Moment,
+  recorded_by: Text,
+}
 
-fn view(animal: Animal) -> DepartureView {
+fn view(state: State, animal: Animal) -> DepartureView {
   departure = error.found(animal.departure)
-  :owner(owner) = departure.to
   DepartureView {
     status: animal.status(),
-    owner,
+    owner: if departure.to is :owner(name) { name } else { none },
+    adopter: if departure.to is :adopter(id) { adopter_routes.view(state, id) } else { none },
     at: departure.at,
     recorded_by: departure.recorded_by,
   }
@@ -30,10 +38,23 @@ data Reclaim is Json { owner: Name }
 fn reclaim(staff: AsStaff, request: Request, id: Str, body: Reclaim) -> Response {
   database.write(request, staff.caller, (state, tx) => {
     reclaimed = state.edit_animal(id, animal => animal.reclaim(body.owner, tx.now, tx.user_id))
-    http.json_of(200, view(reclaimed))
+    http.json_of(200, view(state, reclaimed))
+  })
+}
+
+data Handover is Json { adopter: Text }
+
+fn hand_over(staff: AsStaff, request: Request, id: Str, body: Handover) -> Response {
+  database.write(request, staff.caller, (state, tx) => {
+    shelter = state.shelter()
+    adopted = state.edit_animal(id, animal => {
+      animal.hand_over(body.adopter, shelter, tx.now, tx.user_id)
+    })
+
+    http.json_of(200, view(state, adopted))
   })
 }
 
 fn show(_: AsStaff, request: Request, id: Str) -> DepartureView {
-  database.read(request, state => view(state.animal(id)))
+  database.read(request, state => view(state, state.animal(id)))
 }

@@ -17,7 +17,7 @@ pub fn add_routes(edit router: http.Router<Text>) {
   router.write("DELETE /animals/:id/queue/:adopter", remove_adopter)
 }
 
-type Standing = waiting | reclaimed
+type Standing = waiting | reclaimed | adopted_by_you | adopted_by_another
 
 data PlaceView { animal: Text, status: Standing, place: Int? }
 PlaceView is Json { writes_null = true }
@@ -27,6 +27,7 @@ fn view(id: Str, animal: Animal, adopter: Str) -> PlaceView {
   status: Standing = match animal.departure?.to {
     none => :waiting
     some(:owner(_)) => :reclaimed
+    some(:adopter(chosen)) => if chosen == adopter { :adopted_by_you } else { :adopted_by_another }
   }
 
   PlaceView { animal: id, status, place: if status is :waiting { place } else { none } }

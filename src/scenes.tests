@@ -53,3 +53,7 @@ pub fn join(adopter: TestClient, animal: Str) -> Int {
 }
 
 pub fn reclaim(animal: Str) -> Reply { staff().post("{animal}/reclaim", `{"owner":"Olga"}`) }
+
+pub fn hand_over(animal: Str, adopter_id: Str) -> Reply {
+  staff().post("{animal}/handover", json.object().put("adopter", adopter_id).finish())
+}

@@ -102,6 +102,20 @@ pub State is saved_state.Stored {
     staff_release =
       is_staff or animals.all_changes(before.animals, (_, _, now) => now?.departure is none)
     tx.guard_rule("only staff let an animal leave", staff_release)
+
+    // A route could give `hand_over` another shelter or time, so this asks with the real ones.
+    only_when_due = animals.all_changes(before.animals, (_, was, now) => {
+      if now?.departure?.to is not some(:adopter(adopter)) { return true }
+      was is some(animal)
+        and before.find_shelter() is some(shelter)
+        and animal.is_adoptable(shelter, shelter.today(tx.now))
+        and animal.queue.first() == adopter
+    })
+
+    tx.guard_rule(
+      "an animal is adopted only after its hold, by the first in its queue",
+      only_when_due,
+    )
   }
 }
 

@@ -85,3 +85,16 @@ test "nothing changes once an animal has left" {
   expect broken_rule(before, :staff, state => state.animals.put("rex", rex([])))
     == "nothing changes once an animal has left"
 }
+
+test "an animal is adopted only after its hold, by the first in its queue" {
+  rule = "an animal is adopted only after its hold, by the first in its queue"
+  var adopted = rex(["bo"])
+  adopted.hand_over("bo", two_day_shelter(), march(4).start_of_day(), "sam")
+  var longer_hold = state_with_rex(["bo"])
+  longer_hold.put_shelter(Shelter { ..two_day_shelter(), hold_days: 3 })
+
+  expect broken_rule(state_with_rex(["bo"]), :staff, state => state.animals.put("rex", adopted))
+    is none
+  before = each(longer_hold, state_with_rex(["cy", "bo"]))
+  expect broken_rule(before, :staff, state => state.animals.put("rex", adopted)) == rule
+}
