@@ -35,3 +35,23 @@ pub AsAdopter is verbs.Caller<Text> {
     AsAdopter { caller: by }
   }
 }
+
+pub check AsVeterinarian { pub caller: SignedIn<Text> }
+
+pub AsVeterinarian is verbs.Caller<Text> {
+  checks = ["not an adopter", "not staff"]
+  fn admit(take by: SignedIn<Text>, _given: (), edit _tx: NoDatabase) -> AsVeterinarian {
+    permit(by, [:veterinarian])
+    AsVeterinarian { caller: by }
+  }
+}
+
+pub check AsEmployee { pub caller: SignedIn<Text> }
+
+pub AsEmployee is verbs.Caller<Text> {
+  checks = ["not an adopter"]
+  fn admit(take by: SignedIn<Text>, _given: (), edit _tx: NoDatabase) -> AsEmployee {
+    permit(by, [:staff, :veterinarian])
+    AsEmployee { caller: by }
+  }
+}

@@ -9,6 +9,8 @@ pub type Description = Text where not it.is_blank() and it.char_count() <= 2_000
 
 pub type Name = Text where not it.is_blank() and it.char_count() <= 200
 
+pub data MedicalHold { id: Text, reason: Description, placed_at: Moment, placed_by: Text }
+
 pub type Recipient = owner(Name) | adopter(Text)
 pub data Departure { to: Recipient, at: Moment, recorded_by: Text }
 
@@ -16,15 +18,18 @@ pub type Animal {
   pub readonly description: Description,
   pub readonly arrived_on: Date,
   pub readonly hold_days_at_arrival: HoldDays,
-  pub readonly queue: List<Text> = [],  // adopters' ids, the earliest first
+  pub readonly queue: List<Text> = [],                 // adopters' ids, the earliest first
+  pub readonly medical_holds: List<MedicalHold> = [],  // those that haven't been lifted
   pub readonly departure: Departure? = none,
 }
   // Nobody has two places.
   // allow(slow-guard): a queue has at most max_queue adopters
   claim every adopter in @queue { @queue.count(other => other == adopter) == 1 }
 
-  // Whoever adopted it was first in the queue.
-  claim if @departure?.to is some(:adopter(adopter)) { @queue.first() == adopter }
+  // Whoever adopted it was first in the queue, and it had no medical hold.
+  claim if @departure?.to is some(:adopter(adopter)) {
+    @queue.first() == adopter and @medical_holds.is_empty()
+  }
 
 pub Animal is store.Row
 
@@ -106,6 +111,29 @@ pub fn Animal.leave(edit self, adopter: Str) {
   @queue.retain(other => other != adopter)
 }
 
+// ## Medical holds
+
+const max_medical_holds = 100
+
+pub fn Animal.place_medical_hold(edit self, medical_hold: MedicalHold) {
+  claim if succeeds { @medical_holds == old @medical_holds + [medical_hold] }
+
+  @check_in_care()
+  if @medical_holds.size >= max_medical_holds { fail Refusal.too_many_medical_holds }
+  @medical_holds.push(medical_hold)
+}
+
+// Each is lifted by itself, so a veterinarian can't lift one that they haven't seen.
+pub fn Animal.lift_medical_hold(edit self, id: Str) {
+  claim if succeeds {
+    @medical_holds == (old @medical_holds).filter(other => other.id != id)
+  }
+
+  @check_in_care()
+  if not @medical_holds.any(other => other.id == id) { fail Refusal.no_such_medical_hold }
+  @medical_holds.retain(other => other.id != id)
+}
+
 // ## Leaving the shelter
 
 // The queue stays as it was, so that those in it can find out what happened.
@@ -120,10 +148,12 @@ pub fn Animal.reclaim(edit self, owner: Name, now: Moment, recorded_by: Str) {
 
 // Fails unless the animal may go to an adopter today.
 fn Animal.check_adoptable(self, shelter: Shelter, today: Date) {
-  claim succeeds == (@departure is none and @has_waited(shelter, today))
+  claim succeeds
+    == (@departure is none and @has_waited(shelter, today) and @medical_holds.is_empty())
 
   @check_in_care()
   if today < @release_day(shelter) { fail Refusal.stray_hold }
+  if not @medical_holds.is_empty() { fail Refusal.medical_hold }
 }
 
 pub fn Animal.is_adoptable(self, shelter: Shelter, today: Date) -> Bool {
@@ -137,6 +167,7 @@ pub fn Animal.hand_over(edit self, adopter: Str, shelter: Shelter, now: Moment, 
   claim succeeds
     == (old @departure is none
       and (old self).has_waited(shelter, shelter.today(now))
+      and (old @medical_holds).is_empty()
       and (old @queue).first() == adopter)
   claim if succeeds { @departure?.to == :adopter(adopter) } else { self == old self }
 

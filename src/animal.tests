@@ -1,4 +1,4 @@
-import ./samples { march, rex, two_day_shelter }
+import ./samples { medical_hold, rex, two_day_shelter }
 
 test "joining twice keeps a place, and coming back after leaving doesn't" {
   var animal = rex(["ann", "bo", "cy", "ann"])
@@ -16,4 +16,13 @@ test "a full queue refuses only newcomers" {
   expect animal.join("late") fails :queue_full
   animal.join("1000")
   expect animal.place_of("1000") == 1_000
+}
+
+test "an animal has at most 100 medical holds at once" {
+  var animal = rex([])
+  for number in 1..=100 { animal.place_medical_hold(medical_hold("{number}")) }
+
+  expect animal.place_medical_hold(medical_hold("last")) fails :too_many_medical_holds
+  animal.lift_medical_hold("1")
+  animal.place_medical_hold(medical_hold("last"))
 }

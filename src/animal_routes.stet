@@ -22,6 +22,7 @@ data AnimalView {
   status: Status,
   arrived_on: Date,
   release_on: Date?,  // none once it has left
+  on_medical_hold: Bool,
   adoptable: Bool,
   queue_size: Int,
 }
@@ -36,6 +37,7 @@ fn view(id: Str, animal: Animal, shelter: Shelter, today: Date) -> AnimalView {
     status: animal.status(),
     arrived_on: animal.arrived_on,
     release_on: if is_in_care { animal.release_day(shelter) } else { none },
+    on_medical_hold: not animal.medical_holds.is_empty(),
     adoptable: animal.is_adoptable(shelter, today),
     queue_size: if is_in_care { animal.queue.size } else { 0 },
   }

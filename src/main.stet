@@ -10,6 +10,7 @@ import server/saved_state
 import ./adopter_routes
 import ./animal_routes
 import ./departure_routes
+import ./medical_routes
 import ./queue_routes
 import ./shelter_routes
 import ./sign_in
@@ -20,6 +21,7 @@ fn add_routes(edit router: http.Router<Text>) {
   adopter_routes.add_routes(edit router)
   animal_routes.add_routes(edit router)
   queue_routes.add_routes(edit router)
+  medical_routes.add_routes(edit router)
   departure_routes.add_routes(edit router)
   router.health("/healthz", () => true)
 }
@@ -29,7 +31,7 @@ fn main() {
   host = settings.host("HOST") else "127.0.0.1"
   port = settings.port("PORT") else 8080
   tokens = sign_in.employee_tokens()
-  http_config = http.Config { max_body: 65_536, logged_params: ["id", "date", "adopter"] }
+  http_config = http.Config { max_body: 65_536, logged_params: ["id", "date", "adopter", "hold"] }
 
   // Check the settings first, since opening the data may upgrade it, and that can't be undone.
   http_config.validate(host)

@@ -2,8 +2,8 @@
 import tasks
 import server/scenarios { anonymous, as_user, count_writes_containing, kill, start }
 import ./scenes {
-  hand_over, id_of, join, new_adopter, new_animal, put_settings, reclaim, refusal, set_clock,
-  set_up, staff, vet,
+  hand_over, id_of, join, new_adopter, new_animal, place_medical_hold, put_settings, reclaim,
+  refusal, set_clock, set_up, staff, vet,
 }
 
 with scenarios
@@ -288,5 +288,58 @@ test "of a reclaim and two handovers at the same time, exactly one is recorded" 
     expect replies.map(reply => reply.status()).sorted() == [200, 409, 409]
     outcome = if replies[0].status() == 200 { "reclaimed" } else { "adopted" }
     expect staff().get(rex).text_at("status") == outcome
+  })
+}
+
+// ## Medical holds
+
+test "a medical hold blocks adoption for years, until a veterinarian lifts it" {
+  with_server(() => {
+    (rex, ann) = animal_that_is_due()
+    hold = place_medical_hold(staff(), rex)
+    set_clock("2037-03-03T09:00:00Z")
+    expect refusal(hand_over(rex, ann)) == "409 medical_hold"
+    expect refusal(each(staff(), new_adopter("bo")).delete(hold)) == "403 wrong_role"
+    expect staff().get(rex).json_at("adoptable") == "false"
+
+    expect vet().delete(hold).status() == 204
+    expect hand_over(rex, ann).status() == 200
+    expect refusal(vet().post("{rex}/medical-holds", `{"reason":"late"}`)) == "409 adopted"
+  })
+}
+
+test "lifting one medical hold leaves the others, even if it's sent twice" {
+  with_server(() => {
+    (rex, ann) = animal_that_is_due()
+    (first, _) = (place_medical_hold(vet(), rex), place_medical_hold(staff(), rex))
+    expect vet().delete(first).status() == 204
+    expect refusal(vet().delete(first)) == "404 no_such_medical_hold"
+    expect vet().get("{rex}/medical-holds").text_at("medical_holds.0.placed_by") == "staff:sam"
+    expect refusal(hand_over(rex, ann)) == "409 medical_hold"
+  })
+}
+
+test "a medical hold doesn't move the waiting period, or stop a reclaim" {
+  with_server(() => {
+    set_up(3)
+    (rex, ann) = (new_animal(), new_adopter("ann"))
+    _ = place_medical_hold(vet(), rex)
+    expect release_on(rex) == "2027-03-05"
+    expect join(ann, rex) == 1
+    shown = ann.get(rex)
+    expect shown.json_at("on_medical_hold") == "true" and not shown.contains("kennel cough")
+    expect reclaim(rex).status() == 200
+  })
+}
+
+test "of a medical hold and a handover at the same time, exactly one is recorded" {
+  with_server(() => {
+    (rex, ann) = animal_that_is_due()
+    statuses = simulate(only: [], () => tasks.map_index(2, i => {
+      if i == 0 { return hand_over(rex, ann).status() }
+      vet().post("{rex}/medical-holds", `{"reason":"limping"}`).status()
+    }))
+
+    expect statuses == [200, 409] or statuses == [409, 201]
   })
 }

@@ -1,6 +1,6 @@
 // Sample values for tests. March 2027 begins on a Monday.
 import time { Date }
-import ./animal { Animal }
+import ./animal { Animal, MedicalHold }
 import ./calendar { Calendar }
 import ./shelter { Shelter }
 
@@ -16,4 +16,8 @@ pub fn rex(queue: [Str]) -> Animal {
   for adopter in queue { animal.join(adopter) }
 
   animal
+}
+
+pub fn medical_hold(id: Str) -> MedicalHold {
+  MedicalHold { id, reason: "unwell", placed_at: Moment.epoch(), placed_by: "val" }
 }

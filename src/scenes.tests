@@ -57,3 +57,9 @@ pub fn reclaim(animal: Str) -> Reply { staff().post("{animal}/reclaim", `{"owner
 pub fn hand_over(animal: Str, adopter_id: Str) -> Reply {
   staff().post("{animal}/handover", json.object().put("adopter", adopter_id).finish())
 }
+
+// Returns the new hold's path.
+pub fn place_medical_hold(by: TestClient, animal: Str) -> Text {
+  id = by.post("{animal}/medical-holds", `{"reason":"kennel cough"}`).text_at("id")
+  "{animal}/medical-holds/{id}"
+}

@@ -113,9 +113,17 @@ pub State is saved_state.Stored {
     })
 
     tx.guard_rule(
-      "an animal is adopted only after its hold, by the first in its queue",
+      "an animal is adopted only after its holds, by the first in its queue",
       only_when_due,
     )
+
+    vets_lift = tx.role == Role.veterinarian.number
+      or animals.all_changes(before.animals, (_, was, now) => {
+        remaining = now?.medical_holds else []
+        (was?.medical_holds else []).all(hold => remaining.has(hold))
+      })
+
+    tx.guard_rule("only a veterinarian lifts a medical hold", vets_lift)
   }
 }
 

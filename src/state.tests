@@ -1,11 +1,17 @@
 // These tests break each rule in `State.rules` on purpose. The routes never do, so nothing else
 // would notice if a rule were weakened or removed.
-import ./samples { march, rex, two_day_shelter }
+import ./samples { march, medical_hold, rex, two_day_shelter }
 
 fn state_with_rex(queue: [Str] = []) -> State {
   var state = State {}
   state.put_shelter(two_day_shelter())
   state.animals.put("rex", rex(queue))
+  state
+}
+
+fn state_with_sick_rex() -> State {
+  var state = state_with_rex(["bo"])
+  _ = state.edit_animal("rex", animal => animal.place_medical_hold(medical_hold("cough")))
   state
 }
 
@@ -86,8 +92,8 @@ test "nothing changes once an animal has left" {
     == "nothing changes once an animal has left"
 }
 
-test "an animal is adopted only after its hold, by the first in its queue" {
-  rule = "an animal is adopted only after its hold, by the first in its queue"
+test "an animal is adopted only after its holds, by the first in its queue" {
+  rule = "an animal is adopted only after its holds, by the first in its queue"
   var adopted = rex(["bo"])
   adopted.hand_over("bo", two_day_shelter(), march(4).start_of_day(), "sam")
   var longer_hold = state_with_rex(["bo"])
@@ -95,6 +101,16 @@ test "an animal is adopted only after its hold, by the first in its queue" {
 
   expect broken_rule(state_with_rex(["bo"]), :staff, state => state.animals.put("rex", adopted))
     is none
-  before = each(longer_hold, state_with_rex(["cy", "bo"]))
+  before = each(longer_hold, state_with_sick_rex(), state_with_rex(["cy", "bo"]))
   expect broken_rule(before, :staff, state => state.animals.put("rex", adopted)) == rule
+}
+
+test "only a veterinarian lifts a medical hold" {
+  role = each(Role.all)
+  broken = broken_rule(state_with_sick_rex(), role, state => {
+    _ = state.edit_animal("rex", animal => animal.lift_medical_hold("cough"))
+  })
+
+  expect broken
+    == if role is :veterinarian { none } else { "only a veterinarian lifts a medical hold" }
 }
