@@ -1,6 +1,10 @@
 // These tests run the real server on a simulated network, disk and clock.
 import tasks
-import server/scenarios { anonymous, as_user, count_writes_containing, kill, start }
+import server/access_test { Customer }
+import server/request_search
+import server/scenarios {
+  anonymous, as_user, count_writes_containing, day, kill, move_clock, start,
+}
 import ./scenes {
   hand_over, id_of, join, new_adopter, new_animal, place_medical_hold, put_settings, reclaim,
   refusal, set_clock, set_up, staff, vet,
@@ -342,4 +346,90 @@ test "of a medical hold and a handover at the same time, exactly one is recorded
 
     expect statuses == [200, 409] or statuses == [409, 201]
   })
+}
+
+// ## Who may do what
+
+// Each route, and the roles that may call it.
+const permissions: List<(Text, Text)> = [
+  ("GET /shelter", "staff vet adopter"),
+  ("PUT /shelter", "staff"),
+  ("PUT /shelter/days/2027-12-25", "staff"),
+  ("DELETE /shelter/days/2027-12-25", "staff"),
+  ("POST /adopters", "staff"),
+  ("GET /adopters", "staff"),
+  ("POST /adopters/x/token", "staff"),
+  ("GET /me", "adopter"),
+  ("GET /me/places", "adopter"),
+  ("POST /animals", "staff"),
+  ("GET /animals", "staff vet adopter"),
+  ("GET /animals/x", "staff vet adopter"),
+  ("PUT /animals/x/place", "adopter"),
+  ("GET /animals/x/place", "adopter"),
+  ("DELETE /animals/x/place", "adopter"),
+  ("GET /animals/x/queue", "staff"),
+  ("DELETE /animals/x/queue/x", "staff"),
+  ("POST /animals/x/medical-holds", "staff vet"),
+  ("GET /animals/x/medical-holds", "staff vet"),
+  ("DELETE /animals/x/medical-holds/x", "vet"),
+  ("POST /animals/x/reclaim", "staff"),
+  ("POST /animals/x/handover", "staff"),
+  ("GET /animals/x/departure", "staff"),
+]
+
+test "each route is open to just its roles" {
+  with_server(() => {
+    clients = [("staff", staff()), ("vet", vet()), ("adopter", new_adopter("ann"))]
+    for (route, roles) in permissions {
+      [method, path] = route.words().list() else panic("a route is a method and a path")
+      expect anonymous().call(method, path, "").status() == 401
+      admitted = clients.filter(((_, client)) => client.call(method, path, "").status() != 403)
+      expect "{route}: {admitted.map(((role, _)) => role).join(" ")}" == "{route}: {roles}"
+    }
+  })
+}
+
+// A customer is one adopter. The next two tests find each route by themselves, and copy these
+// requests where they can't make up one that works.
+fn set_up_customer(name: Str) -> Customer {
+  adopter = new_adopter(name)
+  set_up(1)
+  (waiting, adopted, reclaimed) = (new_animal(), new_animal(), new_animal())
+  for animal in [waiting, adopted, reclaimed] { expect join(adopter, animal) == 1 }
+
+  expect vet().delete(place_medical_hold(staff(), adopted)).status() == 204
+  _ = place_medical_hold(vet(), waiting)
+  move_clock(day * 2)
+  expect hand_over(adopted, id_of(adopter)).status() == 200
+  expect reclaim(reclaimed).status() == 200
+  Customer {
+    people: [adopter],
+    staff: [staff(), vet()],
+    staff_only: [
+      "PUT DELETE /shelter/*",
+      "/adopters/*",
+      "POST /animals",
+      "/animals/:id/queue/*",
+      "/animals/:id/medical-holds/*",
+      "/animals/:id/reclaim",
+      "/animals/:id/handover",
+      "/animals/:id/departure",
+    ],
+  }
+}
+
+test "each route keeps adopters apart" {
+  set_time_limit(5m)
+
+  // Every adopter may see the calendar and the animals, and join any queue.
+  access_test.run(with_server, set_up_customer, [
+    :shared_reply("GET /shelter"),
+    :shared_reply("GET /animals"),
+    :shared_input("GET /animals/:id", "id"),
+    :shared_input("PUT /animals/:id/place", "id"),
+  ])
+}
+
+test "no sequence of requests breaks a rule, panics or gets a 500" (seed: request_search.Seed) {
+  request_search.run(with_server, seed, set_up_customer)
 }
