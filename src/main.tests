@@ -3,7 +3,8 @@ import tasks
 import server/access_test { Customer }
 import server/request_search
 import server/scenarios {
-  anonymous, as_user, count_writes_containing, day, kill, move_clock, start,
+  Reply, anonymous, as_user, count_writes_containing, day, kill, move_clock, power_loss, start,
+  start_command,
 }
 import ./scenes {
   hand_over, id_of, join, new_adopter, new_animal, place_medical_hold, put_settings, reclaim,
@@ -53,6 +54,13 @@ test "a new token takes the place of a lost one" {
     expect id_of(ann) == id
     expect lost.get("/me").status() == 401
     expect staff().post("/adopters/nobody/token", "").status() == 404
+  })
+}
+
+test "the server won't start if one token is both staff's and a veterinarian's" {
+  settings = ["STAFF_TOKENS=sam:one-token-for-two-roles", "VET_TOKENS=val:one-token-for-two-roles"]
+  scenarios.run(main, autostart: false, settings: settings, () => {
+    expect start_command("").wait_for_exit(10s) == 2
   })
 }
 
@@ -345,6 +353,55 @@ test "of a medical hold and a handover at the same time, exactly one is recorded
     }))
 
     expect statuses == [200, 409] or statuses == [409, 201]
+  })
+}
+
+// ## Crashes and disk faults
+
+test "everything outlasts a power failure, and the hold runs on meanwhile" {
+  with_server(() => {
+    set_up(2, closed: ["tuesday"])
+    expect staff().put("/shelter/days/2027-03-04", `{"open":false}`).status() == 204
+    (rex, ann, bo) = (new_animal(), new_adopter("ann"), new_adopter("bo"))
+    expect [join(bo, rex), join(ann, rex)] == [1, 2]
+    hold = place_medical_hold(staff(), rex)
+
+    power_loss()
+    set_clock("2027-03-06T09:00:00Z")
+    start([])
+    expect release_on(rex) == "2027-03-06"
+    expect ann.get("/me/places").int_at("places.0.place") == 2
+    expect refusal(hand_over(rex, id_of(bo))) == "409 medical_hold"
+    expect vet().delete(hold).status() == 204
+    expect hand_over(rex, id_of(bo)).status() == 200
+  })
+}
+
+// This runs many times, with a crash, a power loss, a full disk or a failed sync at each write.
+test "whatever fails, a reclaim or a handover that was acknowledged stands" {
+  with_server(() => {
+    (rex, ann) = animal_that_is_due()
+    replies = simulate(() => {
+      tasks.map_index(2, i => if i == 0 { reclaim(rex) } else { hand_over(rex, ann) })
+    })
+
+    status = staff().get(rex).text_at("status")
+    if replies[0].end is :status(200) { expect status == "reclaimed" }
+    if replies[1].end is :status(200) { expect status == "adopted" }
+  })
+}
+
+fn record_arrival(key: Str) -> Reply {
+  staff().with_header("idempotency-key", key).post("/animals", `{"description":"a dog"}`)
+}
+
+test "whatever fails, an arrival that's sent again under its key is recorded once" {
+  with_server(() => {
+    set_up(3)
+    first = simulate(() => record_arrival("rex"))
+    id = record_arrival("rex").text_at("id")
+    if first.end is :status(201) { expect first.text_at("id") == id }
+    expect staff().get("/animals").int_at("animals.size") == 1
   })
 }
 
