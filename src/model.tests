@@ -68,7 +68,10 @@ fn Model.apply(edit self, step: Step) -> Bool {
     }
     :join(who) => if not @queue.has(who) { @queue.push(who) }
     :leave(who) => _ = @queue.remove(@queue.find(who) else return false)
-    :place_medical_hold => @medical_holds += 1
+    :place_medical_hold => {
+      if @medical_holds == 100 { return false }
+      @medical_holds += 1
+    }
     :lift_medical_hold(is_vet) => {
       if not is_vet or @medical_holds == 0 { return false }
       @medical_holds -= 1
@@ -90,7 +93,7 @@ const weekdays: List<Text> = [
 ]
 
 fn was_done(reply: Reply) -> Bool {
-  expect reply.status() is 200 | 204 | 403 | 404 | 409
+  expect reply.status() is 200 | 201 | 204 | 403 | 404 | 409
   reply.status() < 300
 }
 
@@ -110,7 +113,11 @@ fn Desk.apply(edit self, step: Step, today: Int) -> Bool {
     }
     :join(who) => return was_done(@adopters[who].put("{@animal}/place", ""))
     :leave(who) => return was_done(@adopters[who].delete("{@animal}/place"))
-    :place_medical_hold => @medical_holds.push(scenes.place_medical_hold(staff(), @animal))
+    :place_medical_hold => {
+      placed = staff().post("{@animal}/medical-holds", `{"reason":"unwell"}`)
+      if not was_done(placed) { return false }
+      @medical_holds.push("{@animal}/medical-holds/{placed.text_at("id")}")
+    }
     :lift_medical_hold(is_vet) => {
       path = @medical_holds.last() else "{@animal}/medical-holds/none"
       if not was_done((if is_vet { vet() } else { staff() }).delete(path)) { return false }
