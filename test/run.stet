@@ -1,14 +1,13 @@
-// Checks the built server on real sockets and files.
+// Checks the built server on real sockets and files, with each of its limits reached at once.
 import exec
-import json { Json }
+import json
 import settings
+import time
 import unix
 import web
 
 const staff_token = "token-for-the-front-desk"
 const vet_token = "token-for-the-veterinarian"
-
-data Named is Json { name: Text }
 
 // Starts the server, and waits until it says that it's ready.
 fn start() -> exec.Child {
@@ -28,12 +27,95 @@ fn start() -> exec.Child {
   server
 }
 
-fn main() {
+fn client(token: Str) -> web.Client {
   url = settings.url("URL") else panic("URL isn't set")
+  web.Client { site: web.site(url), auth: web.bearer_from_secret(copy token, url) }
+}
+
+// Sends a request, and returns the body of its response, which has to have this status.
+fn call(api: web.Client, method: Str, path: Url, body: Str, status: Int) -> List<u8> {
+  request = web.Request {
+    method,
+    body: if body == "" { :empty } else { :bytes("application/json", body) },
+  }
+
+  :response(response) = api.send(path, request) else panic("{method} got no response")
+  if response.status != status { panic("{method} got {response.status}, and not {status}") }
+  response.body
+}
+
+fn field(body: [u8], name: Str) -> Text { json.parse(body).at(name).text() }
+
+// The slowest calendar to count over opens only on Mondays, and the next 10,000 of those are
+// closed. Returns the last of them.
+fn fill_calendar(staff: web.Client) -> time.Date {
+  closed = ["tuesday", "wednesday", "thursday", "friday", "saturday", "sunday"]
+  shelter =
+    json.object().put("hold_days", 365).put("time_zone", "UTC").put("closed_weekdays", closed)
+  _ = call(staff, "PUT", "/shelter", shelter.finish(), 200)
+
+  var monday = time.date(Clock.now()).monday()
+  for _ in 0..10_000 {
+    monday = monday.plus_days(7) else panic("that's a date")
+    _ = call(staff, "PUT", "/shelter/days/{monday}", `{"open":false}`, 204)
+  }
+
+  _ = call(staff, "PUT", "/shelter/days/2000-01-01", `{"open":false}`, 409)
+  monday
+}
+
+// Returns the id of the first adopter.
+fn fill_queue(staff: web.Client, animal: Str) -> Text {
+  var ids = List<Text>()
+  for place in 1..=1_001 {
+    adopter =
+      call(staff, "POST", "/adopters", json.object().put("name", "🐕".repeat(200)).finish(), 201)
+    ids.push(field(adopter, "id"))
+    status = if place <= 1_000 { 200 } else { 409 }
+    _ = call(client(field(adopter, "token")), "PUT", "/animals/{animal}/place", "", status)
+  }
+
+  ids[0]
+}
+
+fn main() {
+  var server = start()
+  (staff, vet) = (client(staff_token), client(vet_token))
+  last_closure = fill_calendar(staff)
+
+  longest = "🐕".repeat(2_000)
+  arrival = json.object().put("description", longest).finish()
+  animal = field(call(staff, "POST", "/animals", arrival, 201), "id")
+  for _ in 1..200 { _ = call(staff, "POST", "/animals", arrival, 201) }
+
+  first_adopter = fill_queue(staff, animal)
+  reason = json.object().put("reason", longest).finish()
+  for _ in 0..100 {
+    _ = call(vet, "POST", "/animals/{animal}/medical-holds", reason, 201)
+  }
+
+  // It's all really on the disk.
+  _ = exec.stop(server, :kill, 0s)
   server = start()
-  staff = web.Client { site: web.site(url), auth: web.bearer_from_secret(copy staff_token, url) }
-  ann = Named { name: "Ann" }
-  if staff.post_json<Named>("/adopters", json.encode(ann)) != ann { panic("Ann wasn't registered") }
+  page = json.parse(call(staff, "GET", "/animals?limit=200", "", 200))
+  release_on = last_closure.plus_days(365 * 7 + 1) else panic("that's a date")
+  if page.at("animals").item(0).at("release_on").text() != "{release_on}" {
+    panic("the hold is miscounted")
+  }
+
+  queue = json.parse(call(staff, "GET", "/animals/{animal}/queue", "", 200))
+  if queue.at("queue").item(0).at("id").text() != first_adopter {
+    panic("the queue is out of order")
+  }
+
+  _ = call(staff, "GET", "/shelter", "", 200)
+  _ = call(vet, "GET", "/animals/{animal}/medical-holds", "", 200)
+
+  handover = json.object().put("adopter", first_adopter).finish()
+  refusal = call(staff, "POST", "/animals/{animal}/handover", handover, 409)
+  if field(refusal, "error") != "stray_hold" { panic("the handover wasn't refused for its hold") }
+  _ = call(staff, "DELETE", "/animals/{animal}/queue/{first_adopter}", "", 204)
+  _ = call(staff, "POST", "/animals/{animal}/reclaim", `{"owner":"Olga"}`, 200)
 
   // On Windows, :term is a kill.
   stopped = exec.stop(server, :term, 10s)
