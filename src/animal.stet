@@ -6,7 +6,6 @@ import ./refusal { Refusal }
 import ./shelter { HoldDays, Shelter }
 
 pub type Description = Text where not it.is_blank() and it.char_count() <= 2_000
-
 pub type Name = Text where not it.is_blank() and it.char_count() <= 200
 
 pub data MedicalHold { id: Text, reason: Description, placed_at: Moment, placed_by: Text }
@@ -29,6 +28,16 @@ pub type Animal {
   // Whoever adopted it was first in the queue, and it had no medical hold.
   claim if @departure?.to is some(:adopter(adopter)) {
     @queue.first() == adopter and @medical_holds.is_empty()
+  }
+
+  // Once it has left, nothing about it changes.
+  claim every method {
+    if old @departure is not none { self == old self }
+  }
+
+  // Nothing moves the start of its hold.
+  claim every method {
+    @arrived_on == old @arrived_on and @hold_days_at_arrival == old @hold_days_at_arrival
   }
 
 pub Animal is store.Row
@@ -93,6 +102,7 @@ pub fn Animal.place_of(self, adopter: Str) -> Int? {
 
 // Someone who is already waiting keeps their place.
 pub fn Animal.join(edit self, adopter: Str) {
+  claim if old @departure is none and (old @queue).size < 1_000 { succeeds }
   claim if succeeds { @queue.has(adopter) }
   claim self == old self or self == Animal { ..old self, queue: old @queue + [adopter] }
 
@@ -157,6 +167,8 @@ fn Animal.check_adoptable(self, shelter: Shelter, today: Date) {
 }
 
 pub fn Animal.is_adoptable(self, shelter: Shelter, today: Date) -> Bool {
+  claim result == (@departure is none and @has_waited(shelter, today) and @medical_holds.is_empty())
+
   @check_adoptable(shelter, today) catch _ { return false }
   true
 }
@@ -170,6 +182,9 @@ pub fn Animal.hand_over(edit self, adopter: Str, shelter: Shelter, now: Moment, 
       and (old @medical_holds).is_empty()
       and (old @queue).first() == adopter)
   claim if succeeds { @departure?.to == :adopter(adopter) } else { self == old self }
+
+  // An owner who comes on the day of the arrival, or the day after, always finds their pet here.
+  claim if succeeds { time.days_between(@arrived_on, shelter.today(now)) >= 2 }
 
   @check_adoptable(shelter, shelter.today(now))
   if @queue.first() != adopter { fail Refusal.not_first_in_queue }

@@ -97,7 +97,8 @@ pub State is saved_state.Stored {
     tx.guard_rule("adopters join at the back, and only they or staff give up a place", fair_queues)
 
     leaves_once = animals.all_old_rows(before.animals, animal => animal.departure is none)
-    tx.guard_rule("nothing changes once an animal has left", leaves_once)
+    kept_leaves_once = tx.keeps_rule("nothing changes once an animal has left", leaves_once)
+    proved require kept_leaves_once
 
     staff_release =
       is_staff or animals.all_changes(before.animals, (_, _, now) => now?.departure is none)
@@ -112,10 +113,11 @@ pub State is saved_state.Stored {
         and animal.queue.first() == adopter
     })
 
-    tx.guard_rule(
+    kept_only_when_due = tx.keeps_rule(
       "an animal is adopted only after its holds, by the first in its queue",
       only_when_due,
     )
+    proved require kept_only_when_due
 
     vets_lift = tx.role == Role.veterinarian.number
       or animals.all_changes(before.animals, (_, was, now) => {
