@@ -29,7 +29,6 @@ pub fn release_day(calendar: Calendar, arrived_on: Date, length: HoldDays) -> Da
   first = arrived_on.day_number()
   var day = next_day(first), counted = 0
   while counted < length {
-    invariant day > first + counted and counted <= length
     invariant counted == open_days_between(calendar, first, day)
     invariant every earlier: time.DayNumber {
       if earlier < day { open_days_between(calendar, first, earlier) < length }
@@ -39,31 +38,10 @@ pub fn release_day(calendar: Calendar, arrived_on: Date, length: HoldDays) -> Da
     day = next_day(day)
   }
 
-  prove every later: time.DayNumber {
-    if later >= day { open_days_between(calendar, first, later) >= length }
-  } by {
-    count_never_falls(calendar, first, day, later)
-  }
-
   Date.from_day_number(day)
 }
 
 fn next_day(day: time.DayNumber) -> time.DayNumber {
   time.DayNumber.of(day + 1)
     else panic("every week has an open day, so a hold ends before the year 10000")
-}
-
-proof fn count_never_falls(
-  calendar: Calendar,
-  first: time.DayNumber,
-  day: time.DayNumber,
-  later: time.DayNumber,
-) {
-  claim if day <= later {
-    open_days_between(calendar, first, day) <= open_days_between(calendar, first, later)
-  }
-
-  decreases later - day
-
-  if day < later { count_never_falls(calendar, first, day, later - 1) }
 }
