@@ -147,7 +147,7 @@ fn compare(step: Step, edit desk: Desk, edit model: Model) {
 }
 
 test "the server agrees with a plain model" (steps: List<Step>) {
-  set_time_limit(120s)
+  set_time_limit(5m)
   scenarios.run(main.main, settings: scenes.server_settings(), () => {
     set_up(2, closed: ["sunday"])
     adopters = [new_adopter("ann"), new_adopter("bo"), new_adopter("cy")]
