@@ -1,6 +1,7 @@
 // The roles, and the kinds of caller that a route can ask for.
 import error
 import server/http { SignedIn }
+import server/saved_state { Tx }
 import server/verbs { NoDatabase }
 
 // The numbers only name the roles for the server library. No role includes another.
@@ -10,10 +11,20 @@ pub table Role | number: Int {
   veterinarian | 3
 }
 
+fn wrong_role() -> error.Error {
+  error.forbidden("Your role may not do this.", code: "wrong_role")
+}
+
 fn permit(caller: SignedIn<Text>, roles: [Role]) {
-  if not roles.any(role => role.number == caller.role) {
-    fail error.forbidden("Your role may not do this.", code: "wrong_role")
-  }
+  if not roles.any(role => role.number == caller.role) { fail wrong_role() }
+}
+
+// A proof of `State.rules` doesn't know who a route admitted. So a change that only one role may
+// make begins with this.
+pub fn check_role(tx: Tx, role: Role) {
+  claim succeeds == (tx.role == role.number)
+
+  if tx.role != role.number { fail wrong_role() }
 }
 
 pub check AsStaff { pub caller: SignedIn<Text> }

@@ -126,6 +126,7 @@ pub fn Animal.leave(edit self, adopter: Str) {
 const max_medical_holds = 100
 
 pub fn Animal.place_medical_hold(edit self, medical_hold: MedicalHold) {
+  claim succeeds == (old @departure is none and (old @medical_holds).size < 100)
   claim if succeeds { @medical_holds == old @medical_holds + [medical_hold] }
 
   @check_in_care()
@@ -135,6 +136,7 @@ pub fn Animal.place_medical_hold(edit self, medical_hold: MedicalHold) {
 
 // Each is lifted by itself, so a veterinarian can't lift one that they haven't seen.
 pub fn Animal.lift_medical_hold(edit self, id: Str) {
+  claim succeeds == (old @departure is none and (old @medical_holds).any(other => other.id == id))
   claim if succeeds {
     @medical_holds == (old @medical_holds).filter(other => other.id != id)
   }

@@ -2,7 +2,7 @@
 import json { Json }
 import server/http { Created, Reply, Request, Response }
 import server/verbs { Verbs }
-import ./access { AsEmployee, AsVeterinarian }
+import ./access { AsEmployee, AsVeterinarian, check_role }
 import ./animal { Description, MedicalHold }
 import ./state { database }
 
@@ -48,7 +48,8 @@ fn list(_: AsEmployee, request: Request, id: Str) -> HoldList {
 }
 
 fn lift(veterinarian: AsVeterinarian, request: Request, id: Str, hold: Str) -> Response {
-  database.write(request, veterinarian.caller, (state, _) => {
+  database.write(request, veterinarian.caller, (state, tx) => {
+    check_role(tx, :veterinarian)
     _ = state.edit_animal(id, animal => animal.lift_medical_hold(hold))
     http.empty(204)
   })

@@ -125,7 +125,8 @@ pub State is saved_state.Stored {
         (was?.medical_holds else []).all(hold => remaining.has(hold))
       })
 
-    tx.guard_rule("only a veterinarian lifts a medical hold", vets_lift)
+    kept_vets_lift = tx.keeps_rule("only a veterinarian lifts a medical hold", vets_lift)
+    proved require kept_vets_lift
   }
 }
 
