@@ -5,7 +5,7 @@ import json { Json }
 import server/auth
 import server/http { Created, Reply, Request, Response }
 import server/verbs { Verbs }
-import ./access { AsAdopter, AsStaff }
+import ./access { AsAdopter, AsStaff, check_role }
 import ./animal { Name }
 import ./state { Adopter, database, State }
 
@@ -22,6 +22,7 @@ pub data AdopterView is Json { id: Text, name: Text }
 fn register(staff: AsStaff, request: Request, new: NewAdopter) -> Response {
   token = auth.new_token()
   database.write(request, staff.caller, (state, tx) => {
+    check_role(tx, :staff)
     id = tx.new_id()
     state.adopters.insert(id, Adopter { name: new.name, token_hash: codec.hex(token.hash) })
     Created(AdopterView { id, name: new.name }).respond().with_token("token", token)
@@ -46,7 +47,8 @@ fn list(_: AsStaff, request: Request, wanted: PageWanted) -> AdopterPage {
 // An adopter who has lost their token keeps their id, and so their place in each queue.
 fn replace_token(staff: AsStaff, request: Request, id: Str) -> Response {
   token = auth.new_token()
-  database.write(request, staff.caller, (state, _) => {
+  database.write(request, staff.caller, (state, tx) => {
+    check_role(tx, :staff)
     adopter = error.found(state.adopters.get(id))
     state.adopters.put(id, Adopter { ..adopter, token_hash: codec.hex(token.hash) })
     http.json_of(200, AdopterView { id, name: adopter.name }).with_token("token", token)

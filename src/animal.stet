@@ -116,9 +116,13 @@ pub fn Animal.leave(edit self, adopter: Str) {
   claim succeeds == (old @departure is none and (old @queue).has(adopter))
   claim if succeeds { @queue == (old @queue).filter(other => other != adopter) }
 
+  // The proof of the rule on queues in `State.rules` needs it said this way too.
+  claim if succeeds and (old @queue).find(adopter) is some(at) {
+    @queue == (old @queue)[..at] + (old @queue)[at + 1..]
+  }
+
   @check_in_care()
-  if not @queue.has(adopter) { fail Refusal.not_in_queue }
-  @queue.retain(other => other != adopter)
+  _ = @queue.remove(@queue.find(adopter) else fail Refusal.not_in_queue)
 }
 
 // ## Medical holds

@@ -3,7 +3,7 @@ import json { Json }
 import time { Date }
 import server/http { Created, Reply, Request, Response, SignedIn }
 import server/verbs { Verbs }
-import ./access { AsStaff }
+import ./access { AsStaff, check_role }
 import ./adopter_routes { PageSize }
 import ./animal { Animal, Description, Status }
 import ./shelter { Shelter }
@@ -47,6 +47,7 @@ data Arrival is Json { description: Description }
 
 fn record_arrival(staff: AsStaff, request: Request, arrival: Arrival) -> Response {
   database.write(request, staff.caller, (state, tx) => {
+    check_role(tx, :staff)
     shelter = state.shelter()
     id = tx.new_id()
     today = shelter.today(tx.now)

@@ -3,7 +3,7 @@ import error
 import json { Json }
 import server/http { Request, Response }
 import server/verbs { Verbs }
-import ./access { AsStaff }
+import ./access { AsStaff, check_role }
 import ./adopter_routes { AdopterView }
 import ./animal { Animal, Name, Status }
 import ./state { database, State }
@@ -37,6 +37,7 @@ data Reclaim is Json { owner: Name }
 
 fn reclaim(staff: AsStaff, request: Request, id: Str, body: Reclaim) -> Response {
   database.write(request, staff.caller, (state, tx) => {
+    check_role(tx, :staff)
     reclaimed = state.edit_animal(id, animal => animal.reclaim(body.owner, tx.now, tx.user_id))
     http.json_of(200, view(state, reclaimed))
   })
@@ -46,6 +47,7 @@ data Handover is Json { adopter: Text }
 
 fn hand_over(staff: AsStaff, request: Request, id: Str, body: Handover) -> Response {
   database.write(request, staff.caller, (state, tx) => {
+    check_role(tx, :staff)
     shelter = state.shelter()
     adopted = state.edit_animal(id, animal => {
       animal.hand_over(body.adopter, shelter, tx.now, tx.user_id)

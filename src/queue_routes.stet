@@ -2,7 +2,7 @@
 import json { Json }
 import server/http { Request, Response }
 import server/verbs { Verbs }
-import ./access { AsAdopter, AsStaff }
+import ./access { AsAdopter, AsStaff, check_role }
 import ./adopter_routes { AdopterView, PageWanted }
 import ./animal { Animal }
 import ./refusal { Refusal }
@@ -35,6 +35,7 @@ fn view(id: Str, animal: Animal, adopter: Str) -> PlaceView {
 
 fn join(adopter: AsAdopter, request: Request, id: Str) -> Response {
   database.write(request, adopter.caller, (state, tx) => {
+    check_role(tx, :adopter)
     joined = state.edit_animal(id, animal => animal.join(tx.user_id))
     http.json_of(200, view(id, joined, tx.user_id))
   })
@@ -46,6 +47,7 @@ fn show_place(adopter: AsAdopter, request: Request, id: Str) -> PlaceView {
 
 fn leave(adopter: AsAdopter, request: Request, id: Str) -> Response {
   database.write(request, adopter.caller, (state, tx) => {
+    check_role(tx, :adopter)
     _ = state.edit_animal(id, animal => animal.leave(tx.user_id))
     http.empty(204)
   })
@@ -74,7 +76,8 @@ fn show_queue(_: AsStaff, request: Request, id: Str) -> QueueView {
 
 // Without this, an adopter who never comes would hold up everyone behind them.
 fn remove_adopter(staff: AsStaff, request: Request, id: Str, adopter: Str) -> Response {
-  database.write(request, staff.caller, (state, _) => {
+  database.write(request, staff.caller, (state, tx) => {
+    check_role(tx, :staff)
     _ = state.edit_animal(id, animal => animal.leave(adopter))
     http.empty(204)
   })

@@ -4,7 +4,7 @@ import json { Json }
 import time { Date }
 import server/http { Request, Response, SignedIn }
 import server/verbs { Verbs }
-import ./access { AsStaff }
+import ./access { AsStaff, check_role }
 import ./calendar { Calendar, ClosedWeekdays, DayHasBegun, Weekday }
 import ./shelter { HoldDays, local_date, Shelter, ZoneName }
 import ./state { database }
@@ -46,6 +46,8 @@ data Settings is Json { hold_days: HoldDays, time_zone: ZoneName, closed_weekday
 
 fn set_up(staff: AsStaff, request: Request, settings: Settings) -> Response {
   database.write(request, staff.caller, (state, tx) => {
+    check_role(tx, :staff)
+
     // Another zone would move the midnight at which each hold ends.
     if state.has_animals_in_care() and state.shelter().time_zone != settings.time_zone {
       fail error.conflict(
@@ -77,6 +79,7 @@ const max_exceptions = 10_000
 
 fn set_exception(staff: AsStaff, request: Request, date: Date, is_open: Bool?) -> Response {
   database.write(request, staff.caller, (state, tx) => {
+    check_role(tx, :staff)
     var shelter = state.shelter()
     is_new = is_open is not none and not shelter.calendar.exceptions.has(date)
     if is_new and shelter.calendar.exceptions.size >= max_exceptions {

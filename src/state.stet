@@ -73,10 +73,12 @@ pub State is saved_state.Stored {
     is_staff = tx.role == Role.staff.number
 
     staff_set_up = is_staff or shelters.all_changes(before.shelters, (_, _, _) => false)
-    tx.guard_rule("only staff set the hold length and calendar", staff_set_up)
+    kept_staff_set_up = tx.keeps_rule("only staff set the hold length and calendar", staff_set_up)
+    proved require kept_staff_set_up
 
     staff_register = is_staff or adopters.all_changes(before.adopters, (_, _, _) => false)
-    tx.guard_rule("only staff register adopters", staff_register)
+    kept_staff_register = tx.keeps_rule("only staff register adopters", staff_register)
+    proved require kept_staff_register
 
     true_arrivals = animals.all_changes(before.animals, (_, was, now) => match (was, now) {
       (none, some(animal)) => is_staff
@@ -88,13 +90,21 @@ pub State is saved_state.Stored {
       (_, none) => false
     })
 
-    tx.guard_rule("a hold starts when staff record the arrival, and stays on record", true_arrivals)
+    kept_true_arrivals = tx.keeps_rule(
+      "a hold starts when staff record the arrival, and stays on record",
+      true_arrivals,
+    )
+    proved require kept_true_arrivals
 
     fair_queues = animals.all_changes(before.animals, (_, was, now) => {
       is_fair_queue_change(was?.queue else [], now?.queue else [], tx)
     })
 
-    tx.guard_rule("adopters join at the back, and only they or staff give up a place", fair_queues)
+    kept_fair_queues = tx.keeps_rule(
+      "adopters join at the back, and only they or staff give up a place",
+      fair_queues,
+    )
+    proved require kept_fair_queues
 
     leaves_once = animals.all_old_rows(before.animals, animal => animal.departure is none)
     kept_leaves_once = tx.keeps_rule("nothing changes once an animal has left", leaves_once)
@@ -102,7 +112,8 @@ pub State is saved_state.Stored {
 
     staff_release =
       is_staff or animals.all_changes(before.animals, (_, _, now) => now?.departure is none)
-    tx.guard_rule("only staff let an animal leave", staff_release)
+    kept_staff_release = tx.keeps_rule("only staff let an animal leave", staff_release)
+    proved require kept_staff_release
 
     // A route could give `hand_over` another shelter or time, so this asks with the real ones.
     only_when_due = animals.all_changes(before.animals, (_, was, now) => {

@@ -114,3 +114,10 @@ test "only a veterinarian lifts a medical hold" {
   expect broken
     == if role is :veterinarian { none } else { "only a veterinarian lifts a medical hold" }
 }
+
+test "swapping a medical hold for another counts as lifting it" {
+  var swapped = rex(["bo"])
+  swapped.place_medical_hold(medical_hold("fleas"))
+  expect broken_rule(state_with_sick_rex(), :staff, state => state.animals.put("rex", swapped))
+    == "only a veterinarian lifts a medical hold"
+}
