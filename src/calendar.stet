@@ -53,6 +53,33 @@ spec fn opens_no_begun_day(before: Calendar, after: Calendar, today: Date) -> Bo
   }
 }
 
+// Tests that for a change from `before` to this calendar, however it was made.
+pub fn Calendar.keeps_begun_days_closed(self, before: Calendar, today: Date) -> Bool {
+  claim result == opens_no_begun_day(before, self, today)
+
+  for date, is_open in @exceptions {
+    if is_open and date <= today and not before.is_open(date) { return false }
+  }
+
+  // No other day is open until a week has been entered.
+  first = @weeks.min_by(week => week.entered_on)?.entered_on else return true
+  prove every week in @weeks { first <= week.entered_on }
+  prove every day: Date {
+    if day <= first { not @is_usually_open(day) }
+  }
+
+  for number in first.day_number()..today.day_number() + 1 {
+    invariant every day: Date {
+      if day.day_number() < number and day <= today and @is_open(day) { before.is_open(day) }
+    }
+
+    date = Date.from_day_number(number)
+    if @is_open(date) and not before.is_open(date) { return false }
+  }
+
+  true
+}
+
 // The new week applies from tomorrow. But if it closes today's weekday, today isn't a full day.
 pub fn Calendar.set_week(edit self, closed: ClosedWeekdays, today: Date) {
   claim opens_no_begun_day(old self, self, today)

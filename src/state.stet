@@ -76,6 +76,18 @@ pub State is saved_state.Stored {
     kept_staff_set_up = tx.keeps_rule("only staff set the hold length and calendar", staff_set_up)
     proved require kept_staff_set_up
 
+    // A route could give the calendar's methods another day as today, or replace the calendar.
+    past_stays_closed = shelters.all_changes(before.shelters, (_, was, now) => match (was, now) {
+      (some(earlier), some(shelter)) =>
+        shelter.calendar.keeps_begun_days_closed(earlier.calendar, shelter.today(tx.now))
+      (none, some(_)) => true
+      (_, none) => false
+    })
+
+    kept_past_stays_closed =
+      tx.keeps_rule("a closed day that has begun stays closed", past_stays_closed)
+    proved require kept_past_stays_closed
+
     staff_register = is_staff or adopters.all_changes(before.adopters, (_, _, _) => false)
     kept_staff_register = tx.keeps_rule("only staff register adopters", staff_register)
     proved require kept_staff_register

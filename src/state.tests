@@ -1,5 +1,8 @@
 // These tests break each rule in `State.rules` on purpose. The routes never do, so nothing else
 // would notice if a rule were weakened or removed.
+import time { Date }
+import ./calendar { Calendar, DayHasBegun }
+import ./shelter { ZoneName }
 import ./samples { march, medical_hold, rex, two_day_shelter }
 
 fn state_with_rex(queue: [Str] = []) -> State {
@@ -38,6 +41,44 @@ test "only staff set the hold length and calendar" {
   role = each(Role.all)
   broken = broken_rule(State {}, role, state => state.put_shelter(two_day_shelter()))
   expect broken == if role is :staff { none } else { "only staff set the hold length and calendar" }
+}
+
+// The shelter is closed on Tuesday the 2nd by its week, and on the 4th and 5th by date.
+fn calendar_with_closures() -> Calendar {
+  var calendar = Calendar([:tuesday], march(1))
+  for day in [4, 5] { calendar.set_exception(march(day), false, today: march(1)) }
+
+  calendar
+}
+
+fn may_change_calendar(time_zone: ZoneName, change: fn(edit Calendar) fails DayHasBegun) -> Bool {
+  var before = State {}
+  var shelter = Shelter { hold_days: 2, time_zone, calendar: calendar_with_closures() }
+  before.put_shelter(shelter)
+  change(edit shelter.calendar)
+  broken = broken_rule(before, :staff, state => state.put_shelter(shelter))
+  expect broken is none or broken == "a closed day that has begun stays closed"
+  broken is none
+}
+
+test "a closed day that has begun stays closed, even if a route is wrong about today" {
+  earlier = Date { year: 2027, month: 2, day: 1 }
+  expect may_change_calendar("UTC", it => it.set_exception(march(5), true, earlier))
+  expect may_change_calendar("UTC", it => it.set_exception(march(3), false, earlier))
+  expect may_change_calendar("UTC", it => it.set_week([], march(2)))
+  expect not may_change_calendar("UTC", it => it.set_exception(march(each(1, 2, 4)), true, earlier))
+  expect not may_change_calendar("UTC", it => it.set_exception(march(4), none, earlier))
+  expect not may_change_calendar("UTC", it => it.set_week([], march(1)))
+  expect not may_change_calendar("UTC", it => it.set_week([:tuesday], earlier))
+  expect not may_change_calendar("UTC", it => it = Calendar([:tuesday], march(1)))
+
+  // It's still the 3rd there.
+  expect may_change_calendar("Pacific/Honolulu", it => it.set_exception(march(4), true, earlier))
+}
+
+test "the calendar can't be removed, to start again without its past" {
+  expect broken_rule(state_with_rex(), :staff, state => state.shelters.remove(shelter_key))
+    == "a closed day that has begun stays closed"
 }
 
 test "a hold starts when staff record the arrival, and stays on record" {
