@@ -47,8 +47,6 @@ data Settings is Json { hold_days: HoldDays, time_zone: ZoneName, closed_weekday
 fn set_up(staff: AsStaff, request: Request, settings: Settings) -> Response {
   database.write(request, staff.caller, (state, tx) => {
     check_role(tx, :staff)
-
-    // Another zone would move the midnight at which each hold ends.
     if state.has_animals_in_care() and state.shelter().time_zone != settings.time_zone {
       fail error.conflict(
         "The time zone can't change while animals are in care.",

@@ -18,6 +18,10 @@ pub data AnimalIndexes { status: store.Index<Text>, adopter: store.Index<Text> }
 
 pub AnimalIndexes is store.Indexes<Text, Animal> {
   fn add_keys(edit self, _id: Text, animal: Animal) {
+    claim every key: Text {
+      @status.has(key) == ((old @status).has(key) or key == animal.status().name)
+    }
+
     @status.add(animal.status().name)
     for adopter in animal.queue { @adopter.add(adopter) }
   }
@@ -49,6 +53,10 @@ pub fn State.shelter(self) -> Shelter {
 pub fn State.animal(self, id: Str) -> Animal { error.found(@animals.get(id)) }
 
 pub fn State.has_animals_in_care(self) -> Bool {
+  claim result == any id: Text {
+    @animals.row(id) is some(animal) and animal.departure is none
+  }
+
   @animals.count_by(it => it.status, Status.in_care.name) > 0
 }
 
@@ -87,6 +95,16 @@ pub State is saved_state.Stored {
     kept_past_stays_closed =
       tx.keeps_rule("a closed day that has begun stays closed", past_stays_closed)
     proved require kept_past_stays_closed
+
+    // Another zone would move the midnight at which each hold ends.
+    zone_stays = shelters.all_changes(before.shelters, (_, was, now) => {
+      was is none
+        or was?.time_zone == now?.time_zone
+        or not (before.has_animals_in_care() or after.has_animals_in_care())
+    })
+
+    kept_zone_stays = tx.keeps_rule("the time zone stays while an animal is in care", zone_stays)
+    proved require kept_zone_stays
 
     staff_register = is_staff or adopters.all_changes(before.adopters, (_, _, _) => false)
     kept_staff_register = tx.keeps_rule("only staff register adopters", staff_register)

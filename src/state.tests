@@ -81,6 +81,26 @@ test "the calendar can't be removed, to start again without its past" {
     == "a closed day that has begun stays closed"
 }
 
+test "the time zone stays while an animal is in care" {
+  rule = "the time zone stays while an animal is in care"
+  moved = Shelter { ..two_day_shelter(), time_zone: "Asia/Tokyo" }
+  var all_gone = state_with_rex()
+  reclaim_rex(edit all_gone)
+  expect broken_rule(all_gone, :staff, state => state.put_shelter(moved)) is none
+  expect broken_rule(state_with_rex(), :staff, state => state.put_shelter(moved)) == rule
+
+  // Nor may it move in the change in which the last one leaves, or the first one comes.
+  expect broken_rule(state_with_rex(), :staff, state => {
+    reclaim_rex(edit state)
+    state.put_shelter(moved)
+  }) == rule
+
+  expect broken_rule(all_gone, :staff, state => {
+    state.animals.put("tom", Animal.arrive("a cat", moved, march(4)))
+    state.put_shelter(moved)
+  }) == rule
+}
+
 test "a hold starts when staff record the arrival, and stays on record" {
   rule = "a hold starts when staff record the arrival, and stays on record"
   before = state_with_rex()
