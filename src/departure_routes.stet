@@ -2,8 +2,10 @@
 import error
 import json { Json }
 import server/http { Request, Response }
+import server/saved_state
+import server/store
 import server/verbs { Verbs }
-import ./access { AsStaff, check_role }
+import ./access { AsStaff, check_role, Role }
 import ./adopter_routes { AdopterView }
 import ./animal { Animal, Name, Status }
 import ./state { database, State }
@@ -36,7 +38,20 @@ fn view(state: State, animal: Animal) -> DepartureView {
 data Reclaim is Json { owner: Name }
 
 fn reclaim(staff: AsStaff, request: Request, id: Str, body: Reclaim) -> Response {
+  // Nothing turns the request away before it reaches the store.
+  claim saved_state.Database.write called
+
   database.write(request, staff.caller, (state, tx) => {
+    // Staff can always record a reclaim while the animal is here. `State.rules` has the other half,
+    // which is that no rule then refuses it.
+    claim succeeds == (tx.role == Role.staff.number and (old state).is_in_care(id))
+    claim if succeeds {
+      result.status == 200 and state.animals.row(id)?.departure?.to == :owner(body.owner)
+    }
+
+    // The first of these is the store's own check of an index, and the second is for an adoption.
+    claim never panics except [store.panic_key_has_wrong_type, adopter_routes.view]
+
     check_role(tx, :staff)
     reclaimed = state.edit_animal(id, animal => animal.reclaim(body.owner, tx.now, tx.user_id))
     http.json_of(200, view(state, reclaimed))
@@ -47,6 +62,17 @@ data Handover is Json { adopter: Text }
 
 fn hand_over(staff: AsStaff, request: Request, id: Str, body: Handover) -> Response {
   database.write(request, staff.caller, (state, tx) => {
+    // Once the holds are over, staff can hand the animal to the first in its queue.
+    claim succeeds
+      == (tx.role == Role.staff.number
+        and (old state).find_shelter() is some(was)
+        and (old state).animals.row(id) is some(animal)
+        and animal.is_adoptable(was, was.today(tx.now))
+        and animal.queue.first() == body.adopter)
+    claim if succeeds {
+      result.status == 200 and state.animals.row(id)?.departure?.to == :adopter(body.adopter)
+    }
+
     check_role(tx, :staff)
     shelter = state.shelter()
     adopted = state.edit_animal(id, animal => {

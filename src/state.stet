@@ -52,10 +52,12 @@ pub fn State.shelter(self) -> Shelter {
 
 pub fn State.animal(self, id: Str) -> Animal { error.found(@animals.get(id)) }
 
+pub spec fn State.is_in_care(self, id: Str) -> Bool {
+  @animals.row(id) is some(animal) and animal.departure is none
+}
+
 pub fn State.has_animals_in_care(self) -> Bool {
-  claim result == any id: Text {
-    @animals.row(id) is some(animal) and animal.departure is none
-  }
+  claim result == any id: Text { @is_in_care(id) }
 
   @animals.count_by(it => it.status, Status.in_care.name) > 0
 }
@@ -79,6 +81,7 @@ pub State is saved_state.Stored {
     // A new table won't compile until it's listed here.
     State { shelters, adopters, animals } = after
     is_staff = tx.role == Role.staff.number
+    spec was_refused = tx.broken_rule is not none
 
     staff_set_up = is_staff or shelters.all_changes(before.shelters, (_, _, _) => false)
     kept_staff_set_up = tx.keeps_rule("only staff set the hold length and calendar", staff_set_up)
@@ -168,6 +171,15 @@ pub State is saved_state.Stored {
 
     kept_vets_lift = tx.keeps_rule("only a veterinarian lifts a medical hold", vets_lift)
     proved require kept_vets_lift
+
+    // No rule refuses an owner's reclaim, even one that's added above and is only guarded.
+    if not tx.skips_proof {
+      proved require every id: Text {
+        if before.is_in_care(id) and animals.row(id)?.departure?.to is some(:owner(_)) {
+          was_refused or tx.broken_rule is none
+        }
+      }
+    }
   }
 }
 
