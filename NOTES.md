@@ -38,3 +38,4 @@ SPEC.md leaves these open. Where one answer could let an animal go early, the ot
 - Limits: a hold is 1 to 365 days, and a week has an open day. The calendar lists up to 10,000 dates.
   An animal has up to 1,000 adopters waiting and 100 medical holds. A name has up to 200 characters,
   and a description or a reason 2,000.
+- When the server is too short of memory to take new records, it still takes a reclaim.

@@ -53,6 +53,7 @@ fn reclaim(staff: AsStaff, request: Request, id: Str, body: Reclaim) -> Response
     claim never panics except [store.panic_key_has_wrong_type, adopter_routes.view]
 
     check_role(tx, :staff)
+    tx.allow_when_full()
     reclaimed = state.edit_animal(id, animal => animal.reclaim(body.owner, tx.now, tx.user_id))
     http.json_of(200, view(state, reclaimed))
   })

@@ -10,7 +10,7 @@ const staff_token = "token-for-the-front-desk"
 const vet_token = "token-for-the-veterinarian"
 
 // Starts the server, and waits until it says that it's ready.
-fn start() -> exec.Child {
+fn start(more_settings: [exec.Variable] = []) -> exec.Child {
   program = settings.program("PROGRAM") else panic("PROGRAM isn't set")
   options = exec.Start {
     output: :pipe,
@@ -18,7 +18,7 @@ fn start() -> exec.Child {
     env: [
       exec.Variable { name: "STAFF_TOKENS", value: "sam:{staff_token}" },
       exec.Variable { name: "VET_TOKENS", value: "val:{vet_token}" },
-    ],
+    ] + more_settings,
     overrides: exec.any_environment(),
   }
 
@@ -32,14 +32,19 @@ fn client(token: Str) -> web.Client {
   web.Client { site: web.site(url), auth: web.bearer_from_secret(copy token, url) }
 }
 
-// Sends a request, and returns the body of its response, which has to have this status.
-fn call(api: web.Client, method: Str, path: Url, body: Str, status: Int) -> List<u8> {
+fn send(api: web.Client, method: Str, path: Url, body: Str) -> web.Response {
   request = web.Request {
     method,
     body: if body == "" { :empty } else { :bytes("application/json", body) },
   }
 
   :response(response) = api.send(path, request) else panic("{method} got no response")
+  response
+}
+
+// Sends a request, and returns the body of its response, which has to have this status.
+fn call(api: web.Client, method: Str, path: Url, body: Str, status: Int) -> List<u8> {
+  response = send(api, method, path, body)
   if response.status != status { panic("{method} got {response.status}, and not {status}") }
   response.body
 }
@@ -78,7 +83,35 @@ fn fill_queue(staff: web.Client, animal: Str) -> Text {
   ids[0]
 }
 
+// Once memory is short, the store refuses most writes that add data. A reclaim has to get through.
+fn reclaim_when_memory_is_full() {
+  server = start([
+    exec.Variable { name: "STET_MEMORY", value: "32M" },
+    exec.Variable { name: "DATA", value: "full" },
+  ])
+
+  staff = client(staff_token)
+  _ = call(staff, "PUT", "/shelter", `{"hold_days":3,"time_zone":"UTC","closed_weekdays":[]}`, 200)
+  arrival = json.object().put("description", "🐕".repeat(2_000)).finish()
+  var animals = List<Text>()
+  loop {
+    if animals.size > 10_000 { panic("80 MB of animals fitted in 32 MB") }
+    response = send(staff, "POST", "/animals", arrival)
+    if response.status == 507 { break }
+    animals.push(field(response.body, "id"))
+  }
+
+  owner = json.object().put("owner", "🐕".repeat(200)).finish()
+  for animal in animals[..50] {
+    _ = call(staff, "POST", "/animals/{animal}/reclaim", owner, 200)
+  }
+
+  _ = exec.stop(server, :kill, 0s)
+}
+
 fn main() {
+  reclaim_when_memory_is_full()
+
   var server = start()
   (staff, vet) = (client(staff_token), client(vet_token))
   last_closure = fill_calendar(staff)
