@@ -1,0 +1,87 @@
+// Each test plays one scene twice, with a different secret. Ann then calls every route, including
+// any that's added later, and has to get the same bytes both times.
+import json
+import server/scenarios { Reply, TestClient, anonymous, day, move_clock }
+import server/two_worlds { Worlds }
+import ./main
+import ./scenes { hand_over, id_of, join, new_adopter, new_animal, set_up, staff, vet }
+
+with scenarios
+
+fn with_server(scene: fn()) {
+  scenarios.run(main.main, settings: scenes.server_settings(), scene)
+}
+
+fn post_text(by: TestClient, path: Str, field: Str, text: Str) -> Reply {
+  by.post(path, json.object().put(field, text).finish())
+}
+
+// Ann sends the requests about this animal that would be hard to make up.
+fn pry(edit worlds: Worlds, ann: TestClient, animal: Str) {
+  worlds.also_get(["/animals?status=reclaimed", "/animals?status=adopted", "/animals?limit=1"])
+  _ = [
+    post_text(ann, "{animal}/handover", "adopter", id_of(ann)),
+    post_text(ann, "{animal}/reclaim", "owner", "Olga"),
+    post_text(ann, "{animal}/medical-holds", "reason", "fleas"),
+    ann.delete("{animal}/queue/{id_of(ann)}"),
+    ann.get("{animal}/place"),
+    ann.delete("{animal}/place"),
+    ann.delete("{animal}/place"),
+    ann.get("{animal}/place"),
+    ann.put("{animal}/place", ""),
+  ]
+}
+
+test "an adopter can't tell who else is waiting, or who adopted an animal" {
+  is_adopted = each(false, true)
+  two_worlds.run(with_server, worlds => {
+    set_up(1)
+    (rex, ann, bo, cy) = (new_animal(), new_adopter("ann"), new_adopter("bo"), new_adopter("cyrus"))
+    move_clock(day * 2)
+    _ = worlds.secretly_either(
+      owner: staff(),
+      outsiders: [ann, anonymous()],
+      () => bo.put("{rex}/place", ""),
+      () => cy.put("{rex}/place", ""),
+    )
+
+    expect join(ann, rex) == 2
+    first = staff().get("{rex}/queue").text_at("queue.0.id")
+    if is_adopted { expect hand_over(rex, first).status() == 200 }
+    _ = ann.delete("{rex}/queue/{id_of(bo)}")
+    pry(edit worlds, ann, rex)
+  })
+}
+
+test "an adopter can't tell an owner's name" {
+  two_worlds.run(with_server, worlds => {
+    set_up(1)
+    (rex, ann) = (new_animal(), new_adopter("ann"))
+    expect join(ann, rex) == 1
+    _ = worlds.secretly_either(
+      owner: staff(),
+      outsiders: [ann, anonymous()],
+      () => post_text(staff(), "{rex}/reclaim", "owner", "Olga"),
+      () => post_text(staff(), "{rex}/reclaim", "owner", "Wilhelmina"),
+    )
+
+    pry(edit worlds, ann, rex)
+  })
+}
+
+test "an adopter can't tell why an animal is on a medical hold, or who placed it" {
+  two_worlds.run(with_server, worlds => {
+    set_up(1)
+    (rex, ann) = (new_animal(), new_adopter("ann"))
+    expect join(ann, rex) == 1
+    move_clock(day * 2)
+    _ = worlds.secretly_either(
+      owner: vet(),
+      outsiders: [ann, anonymous()],
+      () => post_text(vet(), "{rex}/medical-holds", "reason", "fleas"),
+      () => post_text(staff(), "{rex}/medical-holds", "reason", "kennel cough"),
+    )
+
+    pry(edit worlds, ann, rex)
+  })
+}
