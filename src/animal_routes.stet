@@ -1,4 +1,5 @@
 // Staff record arrivals, and everyone may see the animals.
+// privacy.stet proves what the `pub` functions give away, so keep logic out of their handlers.
 import json { Json }
 import time { Date }
 import server/http { Created, Reply, Request, Response, SignedIn }
@@ -7,7 +8,7 @@ import ./access { AsStaff, check_role }
 import ./adopter_routes { PageSize }
 import ./animal { Animal, Description, Status }
 import ./shelter { Shelter }
-import ./state { database }
+import ./state { database, State }
 
 pub fn add_routes(edit router: http.Router<Text>) {
   router.write("POST /animals", record_arrival)
@@ -16,7 +17,7 @@ pub fn add_routes(edit router: http.Router<Text>) {
 }
 
 // Adopters see this too, so it names nobody.
-data AnimalView {
+pub data AnimalView {
   id: Text,
   description: Text,
   status: Status,
@@ -29,7 +30,7 @@ data AnimalView {
 
 AnimalView is Json { writes_null = true }
 
-fn view(id: Str, animal: Animal, shelter: Shelter, today: Date) -> AnimalView {
+pub fn view(id: Str, animal: Animal, shelter: Shelter, today: Date) -> AnimalView {
   is_in_care = animal.status() is :in_care
   AnimalView {
     id,
@@ -76,8 +77,10 @@ fn list(_: SignedIn<Text>, request: Request, wanted: Wanted) -> AnimalPage {
 
 fn show(_: SignedIn<Text>, request: Request, id: Str) -> AnimalView {
   now = Clock.now()
-  database.read(request, state => {
-    (animal, shelter) = (state.animal(id), state.shelter())
-    view(id, animal, shelter, shelter.today(now))
-  })
+  database.read(request, state => find_animal(state, id, now))
+}
+
+pub fn find_animal(state: State, id: Str, now: Moment) -> AnimalView {
+  (animal, shelter) = (state.animal(id), state.shelter())
+  view(id, animal, shelter, shelter.today(now))
 }

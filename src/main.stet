@@ -11,6 +11,7 @@ import ./adopter_routes
 import ./animal_routes
 import ./departure_routes
 import ./medical_routes
+import ./privacy
 import ./queue_routes
 import ./shelter_routes
 import ./sign_in

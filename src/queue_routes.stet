@@ -1,12 +1,14 @@
 // Adopters join an animal's queue and check their place, and staff see who is in it.
+// privacy.stet proves what the `pub` functions give away, so keep logic out of their handlers.
 import json { Json }
 import server/http { Request, Response }
+import server/saved_state { Tx }
 import server/verbs { Verbs }
 import ./access { AsAdopter, AsStaff, check_role }
 import ./adopter_routes { AdopterView, PageWanted }
 import ./animal { Animal }
 import ./refusal { Refusal }
-import ./state { database }
+import ./state { database, State }
 
 pub fn add_routes(edit router: http.Router<Text>) {
   router.write("PUT /animals/:id/place", join)
@@ -17,12 +19,12 @@ pub fn add_routes(edit router: http.Router<Text>) {
   router.write("DELETE /animals/:id/queue/:adopter", remove_adopter)
 }
 
-type Standing = waiting | reclaimed | adopted_by_you | adopted_by_another
+pub type Standing = waiting | reclaimed | adopted_by_you | adopted_by_another
 
-data PlaceView { animal: Text, status: Standing, place: Int? }
+pub data PlaceView { animal: Text, status: Standing, place: Int? }
 PlaceView is Json { writes_null = true }
 
-fn view(id: Str, animal: Animal, adopter: Str) -> PlaceView {
+pub fn view(id: Str, animal: Animal, adopter: Str) -> PlaceView {
   place = animal.place_of(adopter) else fail Refusal.not_in_queue.error()
   status: Standing = match animal.departure?.to {
     none => :waiting
@@ -34,23 +36,31 @@ fn view(id: Str, animal: Animal, adopter: Str) -> PlaceView {
 }
 
 fn join(adopter: AsAdopter, request: Request, id: Str) -> Response {
-  database.write(request, adopter.caller, (state, tx) => {
-    check_role(tx, :adopter)
-    joined = state.edit_animal(id, animal => animal.join(tx.user_id))
-    http.json_of(200, view(id, joined, tx.user_id))
-  })
+  database.write(request, adopter.caller, (state, tx) => join_queue(edit state, tx, id))
+}
+
+pub fn join_queue(edit state: State, tx: Tx, id: Str) -> Response {
+  check_role(tx, :adopter)
+  joined = state.edit_animal(id, animal => animal.join(tx.user_id))
+  http.json_of(200, view(id, joined, tx.user_id))
 }
 
 fn show_place(adopter: AsAdopter, request: Request, id: Str) -> PlaceView {
-  database.read(request, state => view(id, state.animal(id), adopter.caller.id))
+  database.read(request, state => find_place(state, id, adopter.caller.id))
+}
+
+pub fn find_place(state: State, id: Str, adopter: Str) -> PlaceView {
+  view(id, state.animal(id), adopter)
 }
 
 fn leave(adopter: AsAdopter, request: Request, id: Str) -> Response {
-  database.write(request, adopter.caller, (state, tx) => {
-    check_role(tx, :adopter)
-    _ = state.edit_animal(id, animal => animal.leave(tx.user_id))
-    http.empty(204)
-  })
+  database.write(request, adopter.caller, (state, tx) => leave_queue(edit state, tx, id))
+}
+
+pub fn leave_queue(edit state: State, tx: Tx, id: Str) -> Response {
+  check_role(tx, :adopter)
+  _ = state.edit_animal(id, animal => animal.leave(tx.user_id))
+  http.empty(204)
 }
 
 data PlacePage { places: List<PlaceView>, next: Text? }
