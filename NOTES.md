@@ -27,7 +27,8 @@ SPEC.md leaves these open. Where one answer could let an animal go early, the ot
   recorded from then on, even on a closed day.
 - A day is either open or closed. Staff should enter a half day as closed.
 - New closed weekdays apply from tomorrow, and leave the past alone. If they close today's weekday,
-  today doesn't count either. A date that staff have set overrides the weekdays.
+  today doesn't count either, and is listed as closed. A date that staff have set overrides the
+  weekdays, until they undo it.
 - The time zone can't change while any animal is in care.
 - Adopters may join a queue during either kind of hold. Joining again keeps a place, and someone who
   left and comes back goes to the end.

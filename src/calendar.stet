@@ -103,6 +103,11 @@ pub fn Calendar.set_week(edit self, closed: ClosedWeekdays, today: Date) {
   @weeks.push(week)
 }
 
+// A week applies from the next day, but it may close the day on which it was entered.
+fn Calendar.is_cut_short(self, day: Date) -> Bool {
+  @is_usually_open(day) and @weeks.any(week => week.entered_on == day and not week.opens(day))
+}
+
 pub data DayHasBegun {}
 
 // Opens or closes one date. If `is_open` is none, the date goes back to the usual week.
@@ -110,13 +115,20 @@ pub fn Calendar.set_exception(edit self, date: Date, is_open: Bool?, today: Date
   claim opens_no_begun_day(old self, self, today)
   claim if date > today or is_open == false { succeeds }
   claim if succeeds and is_open is some(wanted) { @is_open(date) == wanted }
+  claim if succeeds and is_open is none {
+    @is_open(date)
+      == (@is_usually_open(date)
+        and every week in @weeks { week.entered_on != date or week.opens(date) })
+  }
+
   claim every day: Date {
     if day != date { @is_open(day) == (old self).is_open(day) }
   }
 
-  would_open = (is_open else @is_usually_open(date)) and not @is_open(date)
+  exception = if is_open is none and @is_cut_short(date) { some(false) } else { is_open }
+  would_open = (exception else @is_usually_open(date)) and not @is_open(date)
   if would_open and date <= today { fail DayHasBegun {} }
-  if is_open is some(wanted) {
+  if exception is some(wanted) {
     @exceptions[date] = wanted
   } else {
     _ = @exceptions.swap_remove(date)

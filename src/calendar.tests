@@ -60,3 +60,12 @@ test "a date that has begun can be closed, but not opened" {
   expect calendar.set_exception(march(7), true, today) fails DayHasBegun {}
   expect closed_days(calendar) == [4, 7, 14]
 }
+
+test "putting today back to the usual week doesn't count it, if today's new week closes it" {
+  var calendar = Calendar([], march(1))
+  calendar.set_exception(march(3), true, today: march(2))
+  calendar.set_week([:wednesday], today: march(3))
+  expect closed_days(calendar) == [10]
+  calendar.set_exception(march(3), none, today: march(each(3, 4)))
+  expect closed_days(calendar) == [3, 10]
+}
