@@ -73,17 +73,10 @@ fn reset_day(staff: AsStaff, request: Request, date: Date) -> Response {
   set_exception(staff, request, date, none)
 }
 
-const max_exceptions = 10_000
-
 fn set_exception(staff: AsStaff, request: Request, date: Date, is_open: Bool?) -> Response {
   database.write(request, staff.caller, (state, tx) => {
     check_role(tx, :staff)
     var shelter = state.shelter()
-    is_new = is_open is not none and not shelter.calendar.exceptions.has(date)
-    if is_new and shelter.calendar.exceptions.size >= max_exceptions {
-      fail error.conflict("The calendar can't list any more dates.", code: "calendar_full")
-    }
-
     shelter.calendar.set_exception(date, is_open, shelter.today(tx.now)) catch DayHasBegun(_) {
       fail error.conflict("A closed day can't be opened once it has begun.", code: "day_has_begun")
     }

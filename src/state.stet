@@ -41,7 +41,18 @@ pub const database = saved_state.Database<State>.new()
 const shelter_key = "shelter"
 
 pub fn State.find_shelter(self) -> Shelter? { @shelters.get(shelter_key) }
-pub fn State.put_shelter(edit self, take shelter: Shelter) { @shelters.put(shelter_key, shelter) }
+
+const max_dates = 10_000
+
+// A calendar that was saved with too many dates may still be changed, but may not grow.
+pub fn State.put_shelter(edit self, take shelter: Shelter) {
+  listed = @shelters.read(shelter_key, saved => saved.calendar.exceptions.size) else 0
+  if shelter.calendar.exceptions.size > max(listed, max_dates) {
+    fail error.conflict("The calendar can't list any more dates.", code: "calendar_full")
+  }
+
+  @shelters.put(shelter_key, shelter)
+}
 
 pub fn State.shelter(self) -> Shelter {
   @find_shelter() else fail error.conflict(

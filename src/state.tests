@@ -182,3 +182,17 @@ test "swapping a medical hold for another counts as lifting it" {
   expect broken_rule(state_with_sick_rex(), :staff, state => state.animals.put("rex", swapped))
     == "only a veterinarian lifts a medical hold"
 }
+
+test "a full calendar takes no more dates, even from a new week that closes today" {
+  var state = State {}, shelter = two_day_shelter()
+  for ahead in 0..10_000 {
+    date = march(10).plus_days(ahead) else panic("that's a date")
+    shelter.calendar.set_exception(date, false, today: march(1))
+  }
+
+  state.put_shelter(shelter)
+  shelter.calendar.set_week([:thursday], today: march(4))
+  expect state.put_shelter(shelter) fails error.Error { status: 409, .. }
+  shelter.calendar.set_exception(march(10), none, today: march(4))
+  expect state.put_shelter(shelter) succeeds
+}
