@@ -1,10 +1,11 @@
 // Compares the real server with a plain model of SPEC.md and NOTES.md, over generated steps. The
 // model uses none of the server's code: it ticks off each day as it begins, as on a wall calendar.
+import json
 import time
-import server/scenarios { Reply, TestClient, day, move_clock, power_loss, start }
+import server/scenarios { Reply, TestClient, power_loss, start }
 import ./main
 import ./scenes {
-  hand_over, id_of, new_adopter, put_settings, reclaim, refusal, set_up, staff, vet,
+  hand_over, id_of, new_adopter, put_settings, reclaim, refusal, set_clock, set_up, staff, vet,
 }
 
 with scenarios
@@ -12,7 +13,17 @@ with scenarios
 type Who = Int where 0 <= it <= 2
 type Length = Int where 1 <= it <= 3
 type DaysAway = Int where -2 <= it <= 2
-type Weekday = Int where 0 <= it <= 6  // 0 is Monday
+type Weekday = Int where 0 <= it <= 6               // 0 is Monday
+type Week { open: Weekday, closed: List<Weekday> }  // `open` wins, so that a week has an open day
+
+// These are up to 25 hours apart, so a change of zone can move today by two days either way.
+table Zone   | id: Str              | minutes_ahead: Int {
+  new_york   | "America/New_York"   | -300
+  utc        | "UTC"                | 0
+  kolkata    | "Asia/Kolkata"       | 330
+  kiritimati | "Pacific/Kiritimati" | 840
+  pago_pago  | "Pacific/Pago_Pago"  | -660
+}
 
 type Action =
   | join(Who)
@@ -25,20 +36,42 @@ type Action =
 
 type Event =
   | pass_days(Length)
-  | enter(hold_days: Length, closed: Weekday)
-  | set_day(DaysAway, is_open: Bool)
+  | wait_for_midnight(is_minute_early: Bool)
+  | enter(hold_days: Length, Week, new_zone: Zone?)
+  | set_day(DaysAway, is_open: Bool?)  // none puts it back to the usual week
   | arrive
   | power_loss
 
 // Half of the steps are about one animal, which is named by how many have arrived since.
 type Step = happen(Event) | act(newer_animals: Size, Action)
-type Steps = List<Step> where it.size <= 150
+type Steps = List<Step> where it.size <= 75
 
 // ## The model
 
-// Day 0 is Monday 2027-03-01.
+// Days count from Monday 2027-03-01, and minutes from its start in UTC.
 fn date_of(number: Int) -> time.Date {
   time.Date.of(2027, 3, 1)?.plus_days(number) else panic("that's a date")
+}
+
+const minutes_a_day = 1_440
+
+// New York's clocks go forward on March's second Sunday, and back on November's first.
+fn is_summer_time(minute: Int) -> Bool {
+  number = minute / minutes_a_day
+  sunday = number - (number + 1) % 7
+  latest = date_of(sunday)
+  if latest.month == 3 and 8 <= latest.day <= 14 { return minute >= sunday * minutes_a_day + 420 }
+  if latest.month == 11 and latest.day <= 7 { return minute < sunday * minutes_a_day + 360 }
+  (latest.month == 3 and latest.day > 14) or 4 <= latest.month <= 10
+}
+
+fn Zone.day_at(self, minute: Int) -> Int {
+  summer = if self is :new_york and is_summer_time(minute) { 60 } else { 0 }
+  (minute + @minutes_ahead + summer) / minutes_a_day
+}
+
+fn Week.closed_days(self) -> List<Int> {
+  @closed.filter(weekday => weekday != @open).map(weekday => Int(weekday))
 }
 
 type Stray {
@@ -50,18 +83,38 @@ type Stray {
   adopted_by: Int? = none,
 }
 
+// This is noon, in UTC, on the Thursday before New York's clocks go forward.
+const start_minute = 10 * minutes_a_day + 720
+
 type Model {
-  today: Int = 0,
+  zone: Zone,
+  minute: Int = start_minute,
+  today: Int,
   hold_days: Int = 2,
-  closed_weekday: Int = 6,
-  usually_open: Set<Int> = Set(),  // of the days that have begun
+  closed_weekdays: List<Int> = [6],
+  usually_open: Set<Int> = Set(),  // the days that were open by their weekday as they began
+  cut_short: Set<Int> = Set(),     // those whose weekday was closed before they ended
   dates: Map<Int, Bool> = Map(),
   strays: List<Stray> = [],
 }
 
-fn Model.is_open(self, number: Int) -> Bool {
-  if @dates.get(number) is some(is_open) { return is_open }
-  if number <= @today { @usually_open.has(number) } else { number % 7 != @closed_weekday }
+fn Model.is_usually_open(self, number: Int) -> Bool {
+  if number > @today { return not @closed_weekdays.has(number % 7) }
+  @usually_open.has(number) and not @cut_short.has(number)
+}
+
+fn Model.is_open(self, number: Int) -> Bool { @dates.get(number) else @is_usually_open(number) }
+
+// Turns the calendar to the day that the clock shows. A new zone can turn it back.
+fn Model.turn_page(edit self) {
+  new_today = @zone.day_at(@minute)
+  for number in @today + 1..new_today + 1 {
+    if @is_usually_open(number) { @usually_open.add(number) }
+  }
+
+  @usually_open.retain(number => number <= new_today)
+  @cut_short.retain(number => number <= new_today)
+  @today = new_today
 }
 
 fn Model.release_day(self, stray: Stray) -> Int {
@@ -91,20 +144,42 @@ fn Model.apply(edit self, step: Step) -> Text {
 
 fn Model.undergo(edit self, event: Event) -> Text {
   match event {
-    :pass_days(count) => for _ in 0..count {
-      @today += 1
-      if @today % 7 != @closed_weekday { @usually_open.add(@today) }
+    :pass_days(count) => {
+      @minute += count * minutes_a_day
+      @turn_page()
     }
-    :enter(hold_days, closed) => {
+    :wait_for_midnight(is_minute_early) => {
+      var midnight = (@minute + 1).round_up(30)
+      while @zone.day_at(midnight) == @today { midnight += 30 }
+
+      @minute = if is_minute_early { midnight - 1 } else { midnight }
+      @turn_page()
+    }
+    :enter(hold_days, week, new_zone) => {
+      zone = new_zone else @zone
+      if zone != @zone and @strays.any(stray => stray.status == "in_care") {
+        return "409 animals_in_care"
+      }
+
+      @zone = zone
+      @turn_page()
       @hold_days = hold_days
-      @closed_weekday = closed
-      if @today % 7 == closed and @is_open(@today) and not @dates.has(@today) {
-        @dates[@today] = false
+      @closed_weekdays = week.closed_days()
+      _ = @cut_short.swap_remove(@today)
+      if @is_usually_open(@today) and @closed_weekdays.has(@today % 7) {
+        @cut_short.add(@today)
+        _ = @dates.get_or_insert(@today, false)
       }
     }
     :set_day(away, is_open) => {
-      if is_open and away <= 0 and not @is_open(@today + away) { return "409 day_has_begun" }
-      @dates[@today + away] = is_open
+      date = @today + away
+      would_be_open = is_open else @is_usually_open(date)
+      if away <= 0 and would_be_open and not @is_open(date) { return "409 day_has_begun" }
+      if is_open is none and not @cut_short.has(date) {
+        _ = @dates.swap_remove(date)
+      } else {
+        @dates[date] = would_be_open
+      }
     }
     :arrive => @strays.push(Stray { arrived: @today, hold_days: @hold_days })
     :power_loss => {}
@@ -151,6 +226,10 @@ const weekdays: List<Text> = [
   "monday", "tuesday", "wednesday", "thursday", "friday", "saturday", "sunday",
 ]
 
+fn set_clock_to(minute: Int) {
+  set_clock(time.format(date_of(0).start_of_day() + 1m * minute))
+}
+
 fn outcome(reply: Reply) -> Text {
   if reply.status() is 200 | 201 | 204 { "done" } else { refusal(reply) }
 }
@@ -165,11 +244,15 @@ fn Desk.apply(edit self, step: Step, model: Model) -> Text {
 
 fn Desk.undergo(edit self, event: Event, model: Model) -> Text {
   match event {
-    :pass_days(count) => move_clock(day * count)
-    :enter(hold_days, closed) => return outcome(put_settings(hold_days, [weekdays[closed]]))
+    :pass_days(_) | :wait_for_midnight(_) => set_clock_to(model.minute)
+    :enter(hold_days, week, new_zone) => {
+      closed = week.closed_days().map(weekday => weekdays[weekday])
+      return outcome(put_settings(hold_days, closed, (new_zone else model.zone).id))
+    }
     :set_day(away, is_open) => {
       path = "/shelter/days/{date_of(model.today + away)}"
-      return outcome(staff().put(path, "\{\"open\":{is_open}}"))
+      wanted = is_open else return outcome(staff().delete(path))
+      return outcome(staff().put(path, "\{\"open\":{wanted}}"))
     }
     :arrive => {
       @kennels.push(Kennel {
@@ -212,6 +295,20 @@ fn Kennel.apply(edit self, action: Action, adopters: [TestClient]) -> Reply {
 
 // ## Comparing them
 
+fn check_shelter(model: Model) {
+  shown = staff().get("/shelter")
+  expect shown.text_at("today") == "{date_of(model.today)}"
+  expect shown.text_at("time_zone") == model.zone.id
+  expect shown.int_at("hold_days") == model.hold_days
+  closed = model.closed_weekdays.map(weekday => weekdays[weekday])
+  expect shown.json_at("closed_weekdays") == json.encode(weekdays.filter(name => closed.has(name)))
+  days = model.dates.keys().sorted().map(number => {
+    "\{\"date\":\"{date_of(number)}\",\"open\":{model.is_open(number)}}"
+  })
+
+  expect shown.json_at("days") == "[{days.join(",")}]"
+}
+
 fn check_animal(id: Str, stray: Stray, model: Model) {
   shown = staff().get("/animals/{id}")
   (is_here, release_day) = (stray.status == "in_care", model.release_day(stray))
@@ -248,36 +345,63 @@ fn check_places(who: Int, desk: Desk, model: Model) {
 fn compare(step: Step, edit desk: Desk, edit model: Model) {
   expected = model.apply(step)
   expect desk.apply(step, model) == expected
+  check_shelter(model)
   for at, stray in model.strays { check_animal(desk.kennels[at].id, stray, model) }
 
   for who in 0..=2 { check_places(who, desk, model) }
 }
 
-fn compare_all(steps: [Step]) {
-  scenarios.run(main.main, settings: scenes.server_settings(), () => {
-    set_up(2, closed: ["sunday"])
-    var model = Model {}
-    var desk = Desk { adopters: [new_adopter("ann"), new_adopter("bo"), new_adopter("cy")] }
-    for _ in 0..2 { compare(:happen(:arrive), edit desk, edit model) }
+fn take_action(at: Int, action: Action, edit desk: Desk, edit model: Model) {
+  compare(:act(model.strays.size - 1 - at, action), edit desk, edit model)
+}
 
-    for step in steps { compare(step, edit desk, edit model) }
-
-    // Few generated runs reach a handover, so each one ends by trying daily until it does.
-    at = model.strays.find_last_where(stray => stray.status == "in_care") else return
-    newer = model.strays.size - 1 - at
+// Few generated steps reach a handover, so this tries on both sides of each midnight until every
+// animal has gone.
+fn adopt_them_all(edit desk: Desk, edit model: Model) {
+  for at in 0..model.strays.size {
+    if model.strays[at].status != "in_care" { continue }
     while model.strays[at].medical_holds > 0 {
-      compare(:act(newer, :lift_medical_hold(true)), edit desk, edit model)
+      take_action(at, :lift_medical_hold(true), edit desk, edit model)
     }
 
-    compare(:act(newer, :join(0)), edit desk, edit model)
+    take_action(at, :join(0), edit desk, edit model)
+    var is_minute_early = true
     while model.strays[at].status == "in_care" {
-      compare(:happen(:pass_days(1)), edit desk, edit model)
-      for who in 0..=2 { compare(:act(newer, :hand_over(who)), edit desk, edit model) }
+      if model.today < model.release_day(model.strays[at]) {
+        compare(:happen(:wait_for_midnight(is_minute_early)), edit desk, edit model)
+        is_minute_early = not is_minute_early
+      }
+
+      if model.today + 1 < model.release_day(model.strays[at]) { continue }
+      for who in 0..=2 { take_action(at, :hand_over(who), edit desk, edit model) }
+    }
+  }
+}
+
+// The shelter is empty between the two rounds, and moves to the second zone then.
+fn compare_rounds(first_zone: Zone, first: [Step], second_zone: Zone, second: [Step]) {
+  scenarios.run(main.main, settings: scenes.server_settings(), () => {
+    var model = Model { zone: first_zone, today: first_zone.day_at(start_minute) }
+    set_clock_to(model.minute)
+    set_up(2, closed: ["sunday"], time_zone: first_zone.id)
+    var desk = Desk { adopters: [new_adopter("ann"), new_adopter("bo"), new_adopter("cy")] }
+    for (zone, steps) in [(first_zone, first), (second_zone, second)] {
+      compare(:happen(:enter(2, Week { open: 0, closed: [6] }, zone)), edit desk, edit model)
+      for _ in 0..2 { compare(:happen(:arrive), edit desk, edit model) }
+
+      for step in steps { compare(step, edit desk, edit model) }
+
+      adopt_them_all(edit desk, edit model)
     }
   })
 }
 
-test "the server agrees with a plain model" (steps: Steps) {
+test "the server agrees with a plain model" (
+  first_zone: Zone,
+  first: Steps,
+  second_zone: Zone,
+  second: Steps,
+) {
   set_time_limit(5m)
-  compare_all(steps)
+  compare_rounds(first_zone, first, second_zone, second)
 }
