@@ -63,10 +63,6 @@ pub fn Calendar.keeps_begun_days_closed(self, before: Calendar, today: Date) -> 
 
   // No other day is open until a week has been entered.
   first = @weeks.min_by(week => week.entered_on)?.entered_on else return true
-  prove every week in @weeks { first <= week.entered_on }
-  prove every day: Date {
-    if day <= first { not @is_usually_open(day) }
-  }
 
   for number in first.day_number()..today.day_number() + 1 {
     invariant every day: Date {
