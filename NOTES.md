@@ -21,6 +21,9 @@ SPEC.md leaves these open. Where one answer could let an animal go early, the ot
 5. An animal on a medical hold isn't adopted, and only a veterinarian lifts that hold, however much
    time has passed.
 6. Other adopters can't see who I am, or give up my place.
+7. No adopter learns an owner's name, or why an animal is on a medical hold.
+8. A closed day that has begun is never opened, and the time zone doesn't change while any animal is
+   in care.
 
 ## Other rules
 - A hold ends at midnight, in the shelter's time zone, after its last counted day. A handover may be
@@ -29,14 +32,15 @@ SPEC.md leaves these open. Where one answer could let an animal go early, the ot
 - New closed weekdays apply from tomorrow, and leave the past alone. If they close today's weekday,
   today doesn't count either, and is listed as closed. A date that staff have set overrides the
   weekdays, until they undo it.
-- The time zone can't change while any animal is in care.
+- A new time zone applies at once, so it can turn today's date back or forward.
 - Adopters may join a queue during either kind of hold. Joining again keeps a place, and someone who
   left and comes back goes to the end.
 - Staff or a veterinarian may place a medical hold. An animal may have several, and each is lifted
   by itself. The waiting period runs on meanwhile.
-- Adopters see that an animal is on a medical hold, but not why.
+- Adopters see that an animal is on a medical hold, and how many are waiting for it.
 - An animal that comes back to the shelter is a new arrival, with a new hold and an empty queue.
-- Limits: a hold is 1 to 365 days, and a week has an open day. The calendar lists up to 10,000 dates.
-  An animal has up to 1,000 adopters waiting and 100 medical holds. A name has up to 200 characters,
-  and a description or a reason 2,000.
+- Limits: a hold is 1 to 365 days, and a week has an open day. The calendar lists up to 10,000
+  dates, and then refuses any change that would list another. An animal has up to 1,000 adopters
+  waiting and 100 medical holds. A name has up to 200 characters, and a description or a reason
+  2,000.
 - When the server is too short of memory to take new records, it still takes a reclaim.
