@@ -83,8 +83,9 @@ fn fill_queue(staff: web.Client, animal: Str) -> Text {
   ids[0]
 }
 
-// Once memory is short, the store refuses most writes that add data. A reclaim has to get through.
-fn reclaim_when_memory_is_full() {
+// Once memory is short, the store refuses most writes that add data. Those that stop an adoption
+// have to get through.
+fn stop_adoptions_when_memory_is_full() {
   server = start([
     exec.Variable { name: "STET_MEMORY", value: "32M" },
     exec.Variable { name: "DATA", value: "full" },
@@ -106,11 +107,24 @@ fn reclaim_when_memory_is_full() {
     _ = call(staff, "POST", "/animals/{animal}/reclaim", owner, 200)
   }
 
+  reason = json.object().put("reason", "🐕".repeat(2_000)).finish()
+  for animal in animals[50..100] {
+    _ = call(client(vet_token), "POST", "/animals/{animal}/medical-holds", reason, 201)
+  }
+
+  for ahead in 0..50 {
+    date = time.date(Clock.now()).plus_days(ahead) else panic("that's a date")
+    _ = call(staff, "PUT", "/shelter/days/{date}", `{"open":false}`, 204)
+  }
+
+  longer = `{"hold_days":7,"time_zone":"UTC","closed_weekdays":["saturday","sunday"]}`
+  _ = call(staff, "PUT", "/shelter", longer, 200)
+
   _ = exec.stop(server, :kill, 0s)
 }
 
 fn main() {
-  reclaim_when_memory_is_full()
+  stop_adoptions_when_memory_is_full()
 
   var server = start()
   (staff, vet) = (client(staff_token), client(vet_token))
