@@ -8,6 +8,7 @@ import server/config
 import server/http
 import server/saved_state
 import ./adopter_routes
+import ./animal { Animal }
 import ./animal_routes
 import ./departure_routes
 import ./medical_routes
@@ -15,7 +16,21 @@ import ./privacy
 import ./queue_routes
 import ./shelter_routes
 import ./sign_in
-import ./state { database }
+import ./state { database, State }
+
+// When memory is short, a handover may still fit. So no change that could stop one may be refused
+// for lack of room: a reclaim, a medical hold, or a change to the calendar or the hold length.
+claim before Animal.reclaim inside saved_state.Database.write {
+  saved_state.Tx.allow_when_full called
+}
+
+claim before Animal.place_medical_hold inside saved_state.Database.write {
+  saved_state.Tx.allow_when_full called
+}
+
+claim before State.put_shelter inside saved_state.Database.write {
+  saved_state.Tx.allow_when_full called
+}
 
 fn add_routes(edit router: http.Router<Text>) {
   shelter_routes.add_routes(edit router)
