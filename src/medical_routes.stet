@@ -27,6 +27,7 @@ data NewHold is Json { reason: Description }
 
 fn place(employee: AsEmployee, request: Request, id: Str, new: NewHold) -> Response {
   database.write(request, employee.caller, (state, tx) => {
+    tx.allow_when_full()
     hold = MedicalHold {
       id: tx.new_id(),
       reason: new.reason,

@@ -47,6 +47,7 @@ data Settings is Json { hold_days: HoldDays, time_zone: ZoneName, closed_weekday
 fn set_up(staff: AsStaff, request: Request, settings: Settings) -> Response {
   database.write(request, staff.caller, (state, tx) => {
     check_role(tx, :staff)
+    tx.allow_when_full()
     if state.has_animals_in_care() and state.shelter().time_zone != settings.time_zone {
       fail error.conflict(
         "The time zone can't change while animals are in care.",
@@ -76,6 +77,7 @@ fn reset_day(staff: AsStaff, request: Request, date: Date) -> Response {
 fn set_exception(staff: AsStaff, request: Request, date: Date, is_open: Bool?) -> Response {
   database.write(request, staff.caller, (state, tx) => {
     check_role(tx, :staff)
+    tx.allow_when_full()
     var shelter = state.shelter()
     shelter.calendar.set_exception(date, is_open, shelter.today(tx.now)) catch DayHasBegun(_) {
       fail error.conflict("A closed day can't be opened once it has begun.", code: "day_has_begun")

@@ -107,7 +107,8 @@ fn stop_adoptions_when_memory_is_full() {
     _ = call(staff, "POST", "/animals/{animal}/reclaim", owner, 200)
   }
 
-  reason = json.object().put("reason", "🐕".repeat(2_000)).finish()
+  // The store's reserve takes only about 1 KB from one write.
+  reason = json.object().put("reason", "🐕".repeat(200)).finish()
   for animal in animals[50..100] {
     _ = call(client(vet_token), "POST", "/animals/{animal}/medical-holds", reason, 201)
   }
