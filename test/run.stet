@@ -1,55 +1,10 @@
 // Checks the built server on real sockets and files, with each of its limits reached at once.
 import exec
 import json
-import settings
 import time
 import unix
 import web
-
-const staff_token = "token-for-the-front-desk"
-const vet_token = "token-for-the-veterinarian"
-
-// Starts the server, and waits until it says that it's ready.
-fn start(more_settings: [exec.Variable] = []) -> exec.Child {
-  program = settings.program("PROGRAM") else panic("PROGRAM isn't set")
-  options = exec.Start {
-    output: :pipe,
-    error: :inherit,
-    env: [
-      exec.Variable { name: "STAFF_TOKENS", value: "sam:{staff_token}" },
-      exec.Variable { name: "VET_TOKENS", value: "val:{vet_token}" },
-    ] + more_settings,
-    overrides: exec.any_environment(),
-  }
-
-  :started(server) = exec.start(program, options) else panic("the server didn't start")
-  if Exec.stream(server, :output)?.next() is none { panic("the server didn't start") }
-  server
-}
-
-fn client(token: Str) -> web.Client {
-  url = settings.url("URL") else panic("URL isn't set")
-  web.Client { site: web.site(url), auth: web.bearer_from_secret(copy token, url) }
-}
-
-fn send(api: web.Client, method: Str, path: Url, body: Str) -> web.Response {
-  request = web.Request {
-    method,
-    body: if body == "" { :empty } else { :bytes("application/json", body) },
-  }
-
-  :response(response) = api.send(path, request) else panic("{method} got no response")
-  response
-}
-
-// Sends a request, and returns the body of its response, which has to have this status.
-fn call(api: web.Client, method: Str, path: Url, body: Str, status: Int) -> List<u8> {
-  response = send(api, method, path, body)
-  if response.status != status { panic("{method} got {response.status}, and not {status}") }
-  response.body
-}
-
-fn field(body: [u8], name: Str) -> Text { json.parse(body).at(name).text() }
+import ./built_server { call, client, field, staff_token, start, vet_token }
 
 // The slowest calendar to count over opens only on Mondays, and the next 10,000 of those are
 // closed. Returns the last of them.
@@ -83,50 +38,7 @@ fn fill_queue(staff: web.Client, animal: Str) -> Text {
   ids[0]
 }
 
-// Once memory is short, the store refuses most writes that add data. Those that stop an adoption
-// have to get through.
-fn stop_adoptions_when_memory_is_full() {
-  server = start([
-    exec.Variable { name: "STET_MEMORY", value: "32M" },
-    exec.Variable { name: "DATA", value: "full" },
-  ])
-
-  staff = client(staff_token)
-  _ = call(staff, "PUT", "/shelter", `{"hold_days":3,"time_zone":"UTC","closed_weekdays":[]}`, 200)
-  arrival = json.object().put("description", "🐕".repeat(2_000)).finish()
-  var animals = List<Text>()
-  loop {
-    if animals.size > 10_000 { panic("80 MB of animals fitted in 32 MB") }
-    response = send(staff, "POST", "/animals", arrival)
-    if response.status == 507 { break }
-    animals.push(field(response.body, "id"))
-  }
-
-  owner = json.object().put("owner", "🐕".repeat(200)).finish()
-  for animal in animals[..50] {
-    _ = call(staff, "POST", "/animals/{animal}/reclaim", owner, 200)
-  }
-
-  // The store's reserve takes only about 1 KB from one write.
-  reason = json.object().put("reason", "🐕".repeat(200)).finish()
-  for animal in animals[50..100] {
-    _ = call(client(vet_token), "POST", "/animals/{animal}/medical-holds", reason, 201)
-  }
-
-  for ahead in 0..50 {
-    date = time.date(Clock.now()).plus_days(ahead) else panic("that's a date")
-    _ = call(staff, "PUT", "/shelter/days/{date}", `{"open":false}`, 204)
-  }
-
-  longer = `{"hold_days":7,"time_zone":"UTC","closed_weekdays":["saturday","sunday"]}`
-  _ = call(staff, "PUT", "/shelter", longer, 200)
-
-  _ = exec.stop(server, :kill, 0s)
-}
-
 fn main() {
-  stop_adoptions_when_memory_is_full()
-
   var server = start()
   (staff, vet) = (client(staff_token), client(vet_token))
   last_closure = fill_calendar(staff)

@@ -1,0 +1,50 @@
+// Helpers for the scripts that run the built server on real sockets and files.
+import exec
+import json
+import settings
+import web
+
+pub const staff_token = "token-for-the-front-desk"
+pub const vet_token = "token-for-the-veterinarian"
+
+// Starts the server, and waits until it says that it's ready.
+pub fn start(more_settings: [exec.Variable] = []) -> exec.Child {
+  program = settings.program("PROGRAM") else panic("PROGRAM isn't set")
+  options = exec.Start {
+    output: :pipe,
+    error: :inherit,
+    env: [
+      exec.Variable { name: "STAFF_TOKENS", value: "sam:{staff_token}" },
+      exec.Variable { name: "VET_TOKENS", value: "val:{vet_token}" },
+    ] + more_settings,
+    overrides: exec.any_environment(),
+  }
+
+  :started(server) = exec.start(program, options) else panic("the server didn't start")
+  if Exec.stream(server, :output)?.next() is none { panic("the server didn't start") }
+  server
+}
+
+pub fn client(token: Str) -> web.Client {
+  url = settings.url("URL") else panic("URL isn't set")
+  web.Client { site: web.site(url), auth: web.bearer_from_secret(copy token, url) }
+}
+
+pub fn send(api: web.Client, method: Str, path: Url, body: Str) -> web.Response {
+  request = web.Request {
+    method,
+    body: if body == "" { :empty } else { :bytes("application/json", body) },
+  }
+
+  :response(response) = api.send(path, request) else panic("{method} got no response")
+  response
+}
+
+// Sends a request, and returns the body of its response, which has to have this status.
+pub fn call(api: web.Client, method: Str, path: Url, body: Str, status: Int) -> List<u8> {
+  response = send(api, method, path, body)
+  if response.status != status { panic("{method} got {response.status}, and not {status}") }
+  response.body
+}
+
+pub fn field(body: [u8], name: Str) -> Text { json.parse(body).at(name).text() }
