@@ -446,6 +446,37 @@ test "each route is open to just its roles" {
   })
 }
 
+// The methods and paths that an adopter may call about this animal.
+fn adopter_requests(animal: Str) -> List<(Text, Text)> {
+  permissions.filter(((_, roles)) => roles.contains("adopter")).map(((route, _)) => {
+    [method, path] = route.words().list() else panic("a route is a method and a path")
+    (copy method, path.replace("/animals/x", animal))
+  })
+}
+
+test "an adopter may make 1,000 changes a day by all routes together, and holds nobody else up" {
+  run_as_written()
+  with_server(() => {
+    set_up(3)
+    (rex, ann, bo) = (new_animal(), new_adopter("ann"), new_adopter("bo"))
+    writes = adopter_requests(rex).filter(((method, _)) => method != "GET")
+    for number in 0..1_000 {
+      (method, path) = writes[number % writes.size]
+      expect ann.with_header("idempotency-key", "{number}").call(method, path, "").status() < 300
+    }
+
+    move_clock(23h)
+    renewed = as_user("ann").with_login(staff().post("/adopters/{id_of(ann)}/token", ""))
+    for (method, path) in adopter_requests(rex) {
+      expect (renewed.call(method, path, "").status() == 429) == (method != "GET")
+    }
+
+    expect join(bo, rex) == 1
+    move_clock(day)
+    expect join(renewed, rex) == 2
+  })
+}
+
 // A customer is one adopter. The next two tests find each route by themselves, and copy these
 // requests where they can't make up one that works.
 fn set_up_customer(name: Str) -> Customer {
