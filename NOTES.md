@@ -43,6 +43,8 @@ SPEC.md leaves these open. Where one answer could let an animal go early, the ot
   dates, and then refuses any change that would list another. An animal has up to 1,000 adopters
   waiting and 100 medical holds. A name has up to 200 characters, and a description or a reason
   2,000.
+- An adopter may ask to join or leave a queue 1,000 times in 24 hours, and then gets 429. They can
+  still check their places. A restart begins the count again.
 - When the server is too short of memory to take new records, it still takes whatever stops an
   adoption: a reclaim, a medical hold, or a change to the calendar or the hold length. One that adds
   over about 1 KB still gets 507. Send it again without an `Idempotency-Key`, and with a reason of

@@ -1,6 +1,7 @@
 // The roles, and the kinds of caller that a route can ask for.
 import error
 import server/http { SignedIn }
+import server/rate
 import server/saved_state { Tx }
 import server/verbs { NoDatabase }
 
@@ -37,10 +38,18 @@ pub AsStaff is verbs.Caller<Text> {
   }
 }
 
+// Even a write that changes nothing may leave its Idempotency-Key in memory for a day.
+const adopter_writes = rate.Rate { name: "adopter_writes", n: 1_000, per: 24h }
+
 pub check AsAdopter { pub caller: SignedIn<Text> }
 
 pub AsAdopter is verbs.Caller<Text> {
   checks = ["not staff", "not a veterinarian"]
+
+  fn enter(by: SignedIn<Text>, request: http.Request) {
+    if request.may_write() { rate.enforce(adopter_writes, by.id) }
+  }
+
   fn admit(take by: SignedIn<Text>, _given: (), edit _tx: NoDatabase) -> AsAdopter {
     permit(by, [:adopter])
     AsAdopter { caller: by }

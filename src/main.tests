@@ -4,7 +4,7 @@ import server/access_test { Customer }
 import server/request_search
 import server/scenarios {
   Reply, anonymous, as_user, count_writes_containing, day, kill, move_clock, power_loss, start,
-  start_command,
+  start_command, wait,
 }
 import ./scenes {
   hand_over, id_of, join, new_adopter, new_animal, place_medical_hold, put_settings, reclaim,
@@ -465,14 +465,14 @@ test "an adopter may make 1,000 changes a day by all routes together, and holds 
       expect ann.with_header("idempotency-key", "{number}").call(method, path, "").status() < 300
     }
 
-    move_clock(23h)
+    wait(23h)
     renewed = as_user("ann").with_login(staff().post("/adopters/{id_of(ann)}/token", ""))
     for (method, path) in adopter_requests(rex) {
       expect (renewed.call(method, path, "").status() == 429) == (method != "GET")
     }
 
     expect join(bo, rex) == 1
-    move_clock(day)
+    wait(1h + 1m)
     expect join(renewed, rex) == 2
   })
 }
