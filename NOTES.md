@@ -1,14 +1,26 @@
 # Notes
 
 ## Open questions
-SPEC.md leaves these open. Where one answer could let an animal go early, the other was chosen.
+SPEC.md leaves these open. Each has the answer that was built.
 
-- **Does a new hold length apply to animals that are already here?** A longer one does, and a
-  shorter one doesn't: an animal waits for the longer of today's length and that at its arrival.
+- **Does a new hold length apply to animals that are already here?** An animal waits for the longer
+  of today's length and that at its arrival. So going from 3 days to 7 and back to 3 brings forward
+  a release day that an owner may have been told. Keeping the longest would prevent that, but a
+  mistyped 30 would then bind every animal here, as it now binds those that arrive under it.
+- **May staff correct the time zone while animals are in care?** No. If a Chicago shelter enters
+  UTC, its holds end at 6 or 7 pm on their last day, and it can't put that right until it's empty.
+  The alternative is to allow the change, and add a day to the holds that are running.
+- **What if the machine's clock is wrong?** It's trusted. An animal that's recorded while the clock
+  is three days slow has served three days once it's put right. The server could refuse a write
+  that's dated before an earlier one, but a clock that had once been fast would then lock it.
 - **May an arrival be recorded late, with an earlier date?** No. The hold starts when it's recorded.
 - **May staff correct the calendar for a day that has begun?** They may close it, which lengthens
   the holds that ran over it. They may not open it, even if they closed it by mistake.
 - **Does a medical hold stop an owner's reclaim?** No. SPEC.md says only that it blocks adoption.
+  Its reply doesn't mention the hold, even for a quarantine. Staff could also shed a hold by
+  recording a false reclaim and then a new arrival, which starts the waiting period again.
+- **May a reclaim or a handover be undone, if it names the wrong animal?** No. Staff have to record
+  a new arrival, so its queue is lost.
 - **What if the first adopter never comes?** Staff may take anyone off a queue, or the animal would
   be stuck. Nobody's place expires by itself.
 
@@ -22,8 +34,8 @@ SPEC.md leaves these open. Where one answer could let an animal go early, the ot
    time has passed.
 6. Other adopters can't see who I am, or give up my place.
 7. No adopter learns an owner's name, or why an animal is on a medical hold.
-8. A closed day that has begun is never opened, and the time zone doesn't change while any animal is
-   in care.
+8. A closed day is never opened if it's today or earlier in the shelter's time zone, and that zone
+   doesn't change while any animal is in care.
 
 ## Other rules
 - A hold ends at midnight, in the shelter's time zone, after its last counted day. A handover may be
@@ -48,4 +60,5 @@ SPEC.md leaves these open. Where one answer could let an animal go early, the ot
 - When the server is too short of memory to take new records, it still takes whatever stops an
   adoption: a reclaim, a medical hold, or a change to the calendar or the hold length. One that adds
   over about 1 KB still gets 507. Send it again without an `Idempotency-Key`, and with a reason of
-  at most 200 characters.
+  at most 200 characters. On a small server, even that fails for a record near its limits, such as
+  an animal with 99 of the longest reasons or a calendar of 10,000 dates.
