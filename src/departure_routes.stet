@@ -22,6 +22,7 @@ data DepartureView is Json {
   adopter: AdopterView?,
   at: Moment,
   recorded_by: Text,
+  on_medical_hold: Bool,
 }
 
 fn view(state: State, animal: Animal) -> DepartureView {
@@ -32,6 +33,8 @@ fn view(state: State, animal: Animal) -> DepartureView {
     adopter: if departure.to is :adopter(id) { adopter_routes.view(state, id) } else { none },
     at: departure.at,
     recorded_by: departure.recorded_by,
+    // An animal's record never changes once it has left, so these are the holds that stood then.
+    on_medical_hold: not animal.medical_holds.is_empty(),
   }
 }
 

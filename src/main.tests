@@ -344,6 +344,25 @@ test "a medical hold doesn't move the waiting period, or stop a reclaim" {
   })
 }
 
+test "a departure shows whether a medical hold stood when the animal left" {
+  with_server(() => {
+    (rex, ann) = animal_that_is_due()
+    (sick, cured) = (new_animal(), new_animal())
+    hold = place_medical_hold(vet(), sick)
+    for animal in [rex, cured] {
+      expect vet().delete(place_medical_hold(vet(), animal)).status() == 204
+    }
+
+    expect reclaim(sick).json_at("on_medical_hold") == "true"
+    expect reclaim(cured).json_at("on_medical_hold") == "false"
+    expect hand_over(rex, ann).json_at("on_medical_hold") == "false"
+
+    expect refusal(vet().delete(hold)) == "409 reclaimed"
+    shown = [sick, cured, rex].map(animal => staff().get("{animal}/departure"))
+    expect shown.map(reply => reply.json_at("on_medical_hold")) == ["true", "false", "false"]
+  })
+}
+
 test "of a medical hold and a handover at the same time, exactly one is recorded" {
   with_server(() => {
     (rex, ann) = animal_that_is_due()

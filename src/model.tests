@@ -319,6 +319,10 @@ fn check_animal(id: Str, stray: Stray, model: Model) {
   expect shown.json_at("adoptable") == "{is_adoptable}"
   expect shown.json_at("on_medical_hold") == "{stray.medical_holds > 0}"
   expect shown.int_at("queue_size") == if is_here { stray.queue.size } else { 0 }
+  if not is_here {
+    departure = staff().get("/animals/{id}/departure")
+    expect departure.json_at("on_medical_hold") == "{stray.medical_holds > 0}"
+  }
 }
 
 fn check_places(who: Int, desk: Desk, model: Model) {
