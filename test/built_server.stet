@@ -30,9 +30,11 @@ pub fn client(token: Str) -> web.Client {
   web.Client { site: web.site(url), auth: web.bearer_from_secret(copy token, url) }
 }
 
-pub fn send(api: web.Client, method: Str, path: Url, body: Str) -> web.Response {
+// `key` is an Idempotency-Key.
+pub fn send(api: web.Client, method: Str, path: Url, body: Str, key: Str? = none) -> web.Response {
   request = web.Request {
     method,
+    headers: if key is some(value) { [("idempotency-key", value)] } else { [] },
     body: if body == "" { :empty } else { :bytes("application/json", body) },
   }
 

@@ -17,19 +17,24 @@ fn start_small(folder: Str) -> exec.Child {
   server
 }
 
-// Once memory is short, the store refuses most writes that add data. Those that stop an adoption
-// have to get through.
-fn stop_adoptions_when_memory_is_full() {
-  server = start_small("full")
-  staff = client(staff_token)
+// Records arrivals until one is refused, and returns their ids.
+fn fill_memory(staff: web.Client) -> List<Text> {
   arrival = json.object().put("description", "🐕".repeat(2_000)).finish()
   var animals = List<Text>()
   loop {
     if animals.size > 10_000 { panic("80 MB of animals fitted in 32 MB") }
     response = send(staff, "POST", "/animals", arrival)
-    if response.status == 507 { break }
+    if response.status == 507 { return animals }
     animals.push(field(response.body, "id"))
   }
+}
+
+// Once memory is short, the store refuses most writes that add data. Those that stop an adoption
+// have to get through.
+fn stop_adoptions_when_memory_is_full() {
+  server = start_small("full")
+  staff = client(staff_token)
+  animals = fill_memory(staff)
 
   owner = json.object().put("owner", "🐕".repeat(200)).finish()
   for animal in animals[..50] {
@@ -53,6 +58,53 @@ fn stop_adoptions_when_memory_is_full() {
   _ = exec.stop(server, :kill, 0s)
 }
 
+fn check_advice(response: web.Response, advice: [Str]) {
+  if response.status != 507 or field(response.body, "error") != "memory" {
+    panic("a write got {response.status}, and not 507 for memory")
+  }
+
+  message = field(response.body, "message")
+  always_said = ["Nothing was recorded", "may still be handed over", "without an Idempotency-Key"]
+  if not (always_said + advice).all(words => message.contains(words)) {
+    panic("a refusal doesn't say what to do")
+  }
+}
+
+// A write that's too large for the reserve is refused, and goes through when it's sent as it says.
+fn explain_refusals_when_memory_is_full() {
+  server = start_small("explained")
+  (staff, vet) = (client(staff_token), client(vet_token))
+  animal = fill_memory(staff)[0]
+
+  holds: Url = "/animals/{animal}/medical-holds"
+  long_reason = json.object().put("reason", "x".repeat(2_000)).finish()
+  check_advice(send(vet, "POST", holds, long_reason), ["a reason of at most 200 characters"])
+  if json.parse(call(staff, "GET", "/animals/{animal}", "", 200)).at("on_medical_hold").bool() {
+    panic("a hold that was refused is on record")
+  }
+
+  _ = call(vet, "POST", holds, json.object().put("reason", "x".repeat(200)).finish(), 201)
+
+  owner = json.object().put("owner", "🐕".repeat(200)).finish()
+  check_advice(send(staff, "POST", "/animals/{animal}/reclaim", owner, key: "reclaim"), [])
+  _ = call(staff, "POST", "/animals/{animal}/reclaim", owner, 200)
+
+  // The reply lists the calendar's dates, and is what's kept for an Idempotency-Key.
+  for year in 2100..2145 {
+    _ = call(staff, "PUT", "/shelter/days/{year}-01-01", `{"open":false}`, 204)
+  }
+
+  longer = `{"hold_days":7,"time_zone":"UTC","closed_weekdays":[]}`
+  check_advice(send(staff, "PUT", "/shelter", longer, key: "longer"), [])
+  if json.parse(call(staff, "GET", "/shelter", "", 200)).at("hold_days").int() != 3 {
+    panic("a hold length that was refused is on record")
+  }
+
+  _ = call(staff, "PUT", "/shelter", longer, 200)
+
+  _ = exec.stop(server, :kill, 0s)
+}
+
 // The store keeps each Idempotency-Key for a day, even if its write changed nothing.
 fn take_arrivals_after_an_adopter_floods_the_server() {
   server = start_small("flooded")
@@ -61,10 +113,7 @@ fn take_arrivals_after_an_adopter_floods_the_server() {
   animal = field(call(staff, "POST", "/animals", arrival, 201), "id")
   adopter = client(field(call(staff, "POST", "/adopters", `{"name":"Mal"}`, 201), "token"))
   for number in 0..100_000 {
-    key = "join-{number}"
-    request = web.Request { method: "PUT", headers: [("idempotency-key", key[..])] }
-    :response(response) =
-      adopter.send("/animals/{animal}/place", request) else panic("PUT got no response")
+    response = send(adopter, "PUT", "/animals/{animal}/place", "", key: "join-{number}")
     if response.status != 200 { break }
   }
 
@@ -75,5 +124,6 @@ fn take_arrivals_after_an_adopter_floods_the_server() {
 
 fn main() {
   stop_adoptions_when_memory_is_full()
+  explain_refusals_when_memory_is_full()
   take_arrivals_after_an_adopter_floods_the_server()
 }
