@@ -8,3 +8,6 @@ limits src/main.stet
   may edit ($DATA or data) including $MORE_DATA
   // A change that skipped its proof would leave the rules in src/state.stet only checked as it ran.
   nobody may use saved_state.Tx.skip_proof
+
+  // So whatever stops an adoption is saved by urgent.write, whose refusal says what to do.
+  only src/urgent, deps/server may use saved_state.Tx.allow_when_full
