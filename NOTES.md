@@ -56,6 +56,6 @@ None.
   still check their places. A restart begins the count again.
 - When the server is too short of memory to take new records, it still takes whatever stops an
   adoption: a reclaim, a medical hold, or a change to the calendar, the hold length or the time
-  zone. One that adds over about 1 KB still gets 507. Send it again without an `Idempotency-Key`,
-  and with a reason of at most 200 characters. On a small server, even that fails for a record near
-  its limits, such as an animal with 99 of the longest reasons or a calendar of 10,000 dates.
+  zone. One that adds over about 1 KB still gets 507 `memory`. Its message says that nothing was
+  recorded, that the animal may still be handed over, and how to send it again in a shorter form.
+  README.md gives the limit on huge records.

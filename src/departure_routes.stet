@@ -9,6 +9,7 @@ import ./access { AsStaff, check_role, Role }
 import ./adopter_routes { AdopterView }
 import ./animal { Animal, Name, Status }
 import ./state { database, State }
+import ./urgent
 
 pub fn add_routes(edit router: http.Router<Text>) {
   router.write("POST /animals/:id/reclaim", reclaim)
@@ -44,7 +45,7 @@ fn reclaim(staff: AsStaff, request: Request, id: Str, body: Reclaim) -> Response
   // Nothing turns the request away before it reaches the store.
   claim saved_state.Database.write called
 
-  database.write(request, staff.caller, (state, tx) => {
+  urgent.write(:reclaim, request, staff.caller, (state, tx) => {
     // Staff can always record a reclaim while the animal is here. `State.rules` has the other half,
     // which is that no rule then refuses it.
     claim succeeds == (tx.role == Role.staff.number and (old state).is_in_care(id))
@@ -56,7 +57,6 @@ fn reclaim(staff: AsStaff, request: Request, id: Str, body: Reclaim) -> Response
     claim never panics except [store.panic_key_has_wrong_type, adopter_routes.view]
 
     check_role(tx, :staff)
-    tx.allow_when_full()
     reclaimed = state.edit_animal(id, animal => animal.reclaim(body.owner, tx.now, tx.user_id))
     http.json_of(200, view(state, reclaimed))
   })

@@ -5,6 +5,7 @@ import server/verbs { Verbs }
 import ./access { AsEmployee, AsVeterinarian, check_role }
 import ./animal { Description, MedicalHold }
 import ./state { database }
+import ./urgent
 
 pub fn add_routes(edit router: http.Router<Text>) {
   router.write("POST /animals/:id/medical-holds", place)
@@ -26,8 +27,7 @@ fn view(hold: MedicalHold) -> HoldView {
 data NewHold is Json { reason: Description }
 
 fn place(employee: AsEmployee, request: Request, id: Str, new: NewHold) -> Response {
-  database.write(request, employee.caller, (state, tx) => {
-    tx.allow_when_full()
+  urgent.write(:medical_hold, request, employee.caller, (state, tx) => {
     hold = MedicalHold {
       id: tx.new_id(),
       reason: new.reason,

@@ -8,6 +8,7 @@ import ./access { AsStaff, check_role }
 import ./calendar { Calendar, ClosedWeekdays, DayHasBegun, Weekday }
 import ./shelter { HoldDays, local_date, Shelter, ZoneName }
 import ./state { database }
+import ./urgent
 
 pub fn add_routes(edit router: http.Router<Text>) {
   router.read("GET /shelter", show)
@@ -45,9 +46,8 @@ fn show(_: SignedIn<Text>, request: Request) -> ShelterView {
 data Settings is Json { hold_days: HoldDays, time_zone: ZoneName, closed_weekdays: ClosedWeekdays }
 
 fn set_up(staff: AsStaff, request: Request, settings: Settings) -> Response {
-  database.write(request, staff.caller, (state, tx) => {
+  urgent.write(:shelter, request, staff.caller, (state, tx) => {
     check_role(tx, :staff)
-    tx.allow_when_full()
     if state.has_animals_in_care() and state.shelter().time_zone != settings.time_zone {
       fail error.conflict(
         "The time zone can't change while animals are in care.",
@@ -75,9 +75,8 @@ fn reset_day(staff: AsStaff, request: Request, date: Date) -> Response {
 }
 
 fn set_exception(staff: AsStaff, request: Request, date: Date, is_open: Bool?) -> Response {
-  database.write(request, staff.caller, (state, tx) => {
+  urgent.write(:shelter, request, staff.caller, (state, tx) => {
     check_role(tx, :staff)
-    tx.allow_when_full()
     var shelter = state.shelter()
     shelter.calendar.set_exception(date, is_open, shelter.today(tx.now)) catch DayHasBegun(_) {
       fail error.conflict("A closed day can't be opened once it has begun.", code: "day_has_begun")
