@@ -17,6 +17,7 @@ pub type Animal {
   pub readonly description: Description,
   pub readonly arrived_on: Date,
   pub readonly hold_days_at_arrival: HoldDays,
+  pub readonly zone_changes_at_arrival: Size = 0,
   pub readonly queue: List<Text> = [],                 // adopters' ids, the earliest first
   pub readonly medical_holds: List<MedicalHold> = [],  // those that haven't been lifted
   pub readonly departure: Departure? = none,
@@ -37,7 +38,9 @@ pub type Animal {
 
   // Nothing moves the start of its hold.
   claim every method {
-    @arrived_on == old @arrived_on and @hold_days_at_arrival == old @hold_days_at_arrival
+    @arrived_on == old @arrived_on
+      and @hold_days_at_arrival == old @hold_days_at_arrival
+      and @zone_changes_at_arrival == old @zone_changes_at_arrival
   }
 
 pub Animal is store.Row
@@ -64,21 +67,31 @@ fn Animal.check_in_care(self) {
 
 pub fn Animal.arrive(description: Description, shelter: Shelter, today: Date) -> Animal {
   claim result.arrived_on == today and result.hold_days_at_arrival == shelter.hold_days
+  claim result.zone_changes_at_arrival == shelter.zone_changes
 
-  Animal { description, arrived_on: today, hold_days_at_arrival: shelter.hold_days }
+  Animal {
+    description,
+    arrived_on: today,
+    hold_days_at_arrival: shelter.hold_days,
+    zone_changes_at_arrival: shelter.zone_changes,
+  }
 }
 
-// Shortening the shelter's hold doesn't cut short one that has begun.
-fn Animal.hold_days(self, shelter: Shelter) -> HoldDays {
-  max(@hold_days_at_arrival, shelter.hold_days)
+// Shortening the shelter's hold doesn't cut short one that has begun. A new time zone can bring
+// midnight forward, so each one adds a day.
+fn Animal.hold_days(self, shelter: Shelter) -> hold.OpenDays {
+  extra_days = Size.of(shelter.zone_changes - @zone_changes_at_arrival)
+    else panic("the count of zone changes never goes down")
+  max(@hold_days_at_arrival, shelter.hold_days) + extra_days
 }
 
 spec fn Animal.has_waited(self, shelter: Shelter, today: Date) -> Bool {
   waited = hold.full_open_days(shelter.calendar, @arrived_on, today)
-  waited >= @hold_days_at_arrival and waited >= shelter.hold_days
+  extra_days = shelter.zone_changes - @zone_changes_at_arrival
+  waited >= @hold_days_at_arrival + extra_days and waited >= shelter.hold_days + extra_days
 }
 
-// This isn't stored, since it moves when the calendar or the hold length does.
+// This isn't stored, since it moves when the calendar, the hold length or the time zone does.
 pub fn Animal.release_day(self, shelter: Shelter) -> Date {
   claim every today: Date { (today >= result) == @has_waited(shelter, today) }
 

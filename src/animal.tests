@@ -1,4 +1,17 @@
-import ./samples { medical_hold, rex, two_day_shelter }
+import ./samples { march, medical_hold, rex, two_day_shelter }
+
+test "each change of time zone since an animal's arrival adds an open day" {
+  var shelter = two_day_shelter()
+  shelter.set_time_zone("UTC")
+  expect rex([]).release_day(shelter) == march(4)
+
+  shelter.set_time_zone("Asia/Tokyo")
+  mia = Animal.arrive("a cat", shelter, march(1))
+  expect [rex([]).release_day(shelter), mia.release_day(shelter)] == [march(5), march(4)]
+
+  shelter.set_time_zone("UTC")
+  expect [rex([]).release_day(shelter), mia.release_day(shelter)] == [march(6), march(5)]
+}
 
 test "joining twice keeps a place, and coming back after leaving doesn't" {
   var animal = rex(["ann", "bo", "cy", "ann"])

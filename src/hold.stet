@@ -1,7 +1,9 @@
 // When a stray's waiting period ends.
 import time { Date }
 import ./calendar { Calendar }
-import ./shelter { HoldDays }
+
+// Changes of time zone can take this past the longest hold that staff may enter.
+pub type OpenDays = Int where it >= 1
 
 // The open days after the arrival day that have ended before `today`.
 pub spec fn full_open_days(calendar: Calendar, arrived_on: Date, today: Date) -> Int {
@@ -18,7 +20,7 @@ spec fn open_days_between(calendar: Calendar, first: time.DayNumber, last: time.
 }
 
 // Returns the first day on which the animal may be adopted.
-pub fn release_day(calendar: Calendar, arrived_on: Date, length: HoldDays) -> Date {
+pub fn release_day(calendar: Calendar, arrived_on: Date, length: OpenDays) -> Date {
   claim every today: Date {
     (today >= result) == (full_open_days(calendar, arrived_on, today) >= length)
   }

@@ -424,6 +424,28 @@ test "whatever fails, an arrival that's sent again under its key is recorded onc
   })
 }
 
+// ## Data from earlier releases
+
+// The release before zone changes were counted saved this on Wednesday 2027-01-06, in UTC with
+// Sundays closed. Rex arrived under a hold of 3 days, and Mia under one of 5, which then went back
+// to 3. Tom was reclaimed during a medical hold.
+const old_data = embed "../test/old_data/"
+
+test "data from before zone changes were counted opens as it was" {
+  paths = old_data.map(((name, _)) => "data/{name}")
+  var files = List<(Str, [u8])>()
+  for at, (_, bytes) in old_data { files.push((paths[at], bytes)) }
+
+  scenarios.run(main, settings: scenes.server_settings(), files: files, () => {
+    in_care = staff().get("/animals")
+    animals = [0, 1].map(at => "/animals/{in_care.text_at("animals.{at}.id")}")
+    expect animals.map(animal => release_on(animal)) == ["2027-01-10", "2027-01-13"]
+
+    tom = staff().get("/animals?status=reclaimed").text_at("animals.0.id")
+    expect staff().get("/animals/{tom}/departure").json_at("on_medical_hold") == "true"
+  })
+}
+
 // ## Who may do what
 
 // Each route, and the roles that may call it.

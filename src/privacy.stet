@@ -17,6 +17,7 @@ spec fn look_alike(one: Animal, other: Animal, viewer: Str) -> Bool {
   one.description == other.description
     and one.arrived_on == other.arrived_on
     and one.hold_days_at_arrival == other.hold_days_at_arrival
+    and one.zone_changes_at_arrival == other.zone_changes_at_arrival
     and one.medical_holds.is_empty() == other.medical_holds.is_empty()
     and one.queue.size == other.queue.size
     and one.queue.find(viewer) == other.queue.find(viewer)

@@ -6,7 +6,20 @@ import ./calendar { Calendar }
 pub type HoldDays = Int where 1 <= it <= 365
 pub type ZoneName = Text where tzdata.load(it) is not none, "must be a name such as Europe/Paris"
 
-pub data Shelter { hold_days: HoldDays, time_zone: ZoneName, calendar: Calendar }
+pub data Shelter {
+  hold_days: HoldDays,
+  time_zone: ZoneName,
+  calendar: Calendar,
+  // Each one adds an open day for the animals then in care. Counting them here leaves the animals'
+  // records alone, so that a change is small enough to be saved when memory is short.
+  zone_changes: Size = 0,
+}
+
+pub fn Shelter.set_time_zone(edit self, time_zone: ZoneName) {
+  if time_zone == @time_zone { return }
+  @time_zone = time_zone
+  @zone_changes += 1
+}
 
 // Days begin and end at midnight where the shelter is.
 pub fn local_date(time_zone: ZoneName, now: Moment) -> Date {

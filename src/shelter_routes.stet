@@ -56,9 +56,15 @@ fn set_up(staff: AsStaff, request: Request, settings: Settings) -> Response {
     }
 
     today = local_date(settings.time_zone, tx.now)
-    var calendar = state.find_shelter()?.calendar else Calendar(settings.closed_weekdays, today)
-    calendar.set_week(settings.closed_weekdays, today)
-    shelter = Shelter { hold_days: settings.hold_days, time_zone: settings.time_zone, calendar }
+    var shelter = state.find_shelter() else Shelter {
+      hold_days: settings.hold_days,
+      time_zone: settings.time_zone,
+      calendar: Calendar(settings.closed_weekdays, today),
+    }
+
+    shelter.hold_days = settings.hold_days
+    shelter.set_time_zone(settings.time_zone)
+    shelter.calendar.set_week(settings.closed_weekdays, today)
     state.put_shelter(shelter)
     http.json_of(200, view(shelter, tx.now))
   })

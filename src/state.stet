@@ -120,6 +120,16 @@ pub State is saved_state.Stored {
     kept_zone_stays = tx.keeps_rule("the time zone stays while an animal is in care", zone_stays)
     proved require kept_zone_stays
 
+    // An animal's extra days are the changes that have been counted since its arrival.
+    zone_adds_day = shelters.all_changes(before.shelters, (_, was, now) => {
+      (some(earlier), some(shelter)) = (was, now) else return true
+      added = if shelter.time_zone == earlier.time_zone { 0 } else { 1 }
+      shelter.zone_changes - earlier.zone_changes == added
+    })
+
+    kept_zone_adds_day = tx.keeps_rule("each new time zone adds an open day", zone_adds_day)
+    proved require kept_zone_adds_day
+
     staff_register = is_staff or adopters.all_changes(before.adopters, (_, _, _) => false)
     kept_staff_register = tx.keeps_rule("only staff register adopters", staff_register)
     proved require kept_staff_register
@@ -129,8 +139,10 @@ pub State is saved_state.Stored {
         and before.find_shelter() is some(shelter)
         and animal.arrived_on == shelter.today(tx.now)
         and animal.hold_days_at_arrival == shelter.hold_days
+        and animal.zone_changes_at_arrival == shelter.zone_changes
       (some(earlier), some(animal)) => animal.arrived_on == earlier.arrived_on
         and animal.hold_days_at_arrival == earlier.hold_days_at_arrival
+        and animal.zone_changes_at_arrival == earlier.zone_changes_at_arrival
       (_, none) => false
     })
 

@@ -83,7 +83,7 @@ test "the calendar can't be removed, to start again without its past" {
 
 test "the time zone stays while an animal is in care" {
   rule = "the time zone stays while an animal is in care"
-  moved = Shelter { ..two_day_shelter(), time_zone: "Asia/Tokyo" }
+  moved = Shelter { ..two_day_shelter(), time_zone: "Asia/Tokyo", zone_changes: 1 }
   var all_gone = state_with_rex()
   reclaim_rex(edit all_gone)
   expect broken_rule(all_gone, :staff, state => state.put_shelter(moved)) is none
@@ -101,6 +101,21 @@ test "the time zone stays while an animal is in care" {
   }) == rule
 }
 
+fn may_count_zone_changes(time_zone: ZoneName, zone_changes: Size) -> Bool {
+  var before = State {}
+  before.put_shelter(Shelter { ..two_day_shelter(), zone_changes: 5 })
+  after = Shelter { ..two_day_shelter(), time_zone, zone_changes }
+  broken = broken_rule(before, :staff, state => state.put_shelter(after))
+  expect broken is none or broken == "each new time zone adds an open day"
+  broken is none
+}
+
+test "each new time zone adds an open day, and nothing else adds one or takes it back" {
+  count = each(0, 4, 5, 6, 7)
+  expect may_count_zone_changes("Asia/Tokyo", count) == (count == 6)
+  expect may_count_zone_changes("UTC", count) == (count == 5)
+}
+
 test "a hold starts when staff record the arrival, and stays on record" {
   rule = "a hold starts when staff record the arrival, and stays on record"
   before = state_with_rex()
@@ -114,6 +129,13 @@ test "a hold starts when staff record the arrival, and stays on record" {
   expect broken_rule(before, :staff, state => state.animals.put("rex", hurried)) == rule
   expect broken_rule(before, :staff, state => state.animals.put("rex", cat)) == rule
   expect broken_rule(before, :staff, state => state.animals.remove("rex")) == rule
+
+  // These would miss the day that the next time zone adds.
+  ahead = Shelter { ..two_day_shelter(), zone_changes: 1 }
+  for (id, day) in [("tom", 4), ("rex", 1)] {
+    exempt = Animal.arrive("a dog", ahead, march(day))
+    expect broken_rule(before, :staff, state => state.animals.put(id, exempt)) == rule
+  }
 }
 
 fn may_change_queue(role: Role, before: [Str], after: [Str]) -> Bool {

@@ -1,0 +1,2 @@
+
+1015568150 2977 12 2 1984
