@@ -19,7 +19,7 @@ import ./sign_in
 import ./state { database, State }
 
 // When memory is short, a handover may still fit. So each change that could stop one asks for the
-// store's reserve: a reclaim, a medical hold, or a change to the calendar or the hold length.
+// store's reserve: a reclaim, a medical hold, or a change to the shelter's settings.
 claim before Animal.reclaim inside saved_state.Database.write {
   saved_state.Tx.allow_when_full called
 }

@@ -3,12 +3,12 @@ import tasks
 import server/access_test { Customer }
 import server/request_search
 import server/scenarios {
-  Reply, anonymous, as_user, count_writes_containing, day, kill, move_clock, power_loss, start,
-  start_command, wait,
+  Reply, TestClient, anonymous, as_user, count_writes_containing, day, kill, move_clock, power_loss,
+  start, start_command, wait,
 }
 import ./scenes {
-  hand_over, id_of, join, new_adopter, new_animal, place_medical_hold, put_settings, reclaim,
-  refusal, set_clock, set_up, staff, vet,
+  hand_over, id_of, join, new_adopter, new_animal, place_medical_hold, put_settings, put_time_zone,
+  reclaim, refusal, set_clock, set_up, staff, vet,
 }
 
 with scenarios
@@ -224,16 +224,6 @@ test "a reclaim ends the queue, and those in it are told" {
   })
 }
 
-test "the time zone can change only while no animal is in care" {
-  with_server(() => {
-    set_up(3)
-    rex = new_animal()
-    expect refusal(put_settings(3, time_zone: "Asia/Tokyo")) == "409 animals_in_care"
-    expect reclaim(rex).status() == 200
-    set_up(3, time_zone: "Asia/Tokyo")
-  })
-}
-
 // ## Handovers
 
 test "a hold ends at the shelter's midnight, even after the clocks change" {
@@ -375,6 +365,154 @@ test "of a medical hold and a handover at the same time, exactly one is recorded
   })
 }
 
+// ## Changes of time zone
+
+// Returns Rex, who is due on Friday the 5th, and Ann, who is waiting for him.
+fn rex_and_ann() -> (Text, TestClient) {
+  set_clock("2027-03-01T10:00:00Z")
+  set_up(3, closed: ["sunday"])
+  (rex, ann) = (new_animal(), new_adopter("ann"))
+  expect join(ann, rex) == 1
+  expect release_on(rex) == "2027-03-05"
+  (rex, ann)
+}
+
+fn change_zone(time_zone: Str) {
+  changed = put_time_zone(time_zone)
+  expect changed.status() == 200 and changed.text_at("time_zone") == time_zone
+  expect changed.body == staff().get("/shelter").body
+}
+
+test "a new time zone adds an open day, and the hold then ends at its midnight" {
+  with_server(() => {
+    (rex, ann) = rex_and_ann()
+    set_clock("2027-03-02T15:00:00Z")
+    change_zone("America/Chicago")
+    expect staff().get(rex).text_at("arrived_on") == "2027-03-01"
+    expect release_on(rex) == "2027-03-06"
+    expect ann.get("{rex}/place").int_at("place") == 1
+
+    set_clock("2027-03-06T05:59:00Z")
+    expect refusal(hand_over(rex, id_of(ann))) == "409 stray_hold"
+    set_clock("2027-03-06T06:00:00Z")
+    expect hand_over(rex, id_of(ann)).json_at("on_medical_hold") == "false"
+  })
+}
+
+test "each change of zone adds a day for the animals then in care, on top of the hold length" {
+  with_server(() => {
+    (rex, _) = rex_and_ann()
+    set_clock("2027-03-02T15:00:00Z")
+    change_zone("America/Chicago")
+    set_clock("2027-03-03T15:00:00Z")
+    mia = new_animal()
+    expect release_on(mia) == "2027-03-07"
+    change_zone("America/Chicago")
+    expect [release_on(rex), release_on(mia)] == ["2027-03-06", "2027-03-07"]
+    change_zone("UTC")
+    expect [release_on(rex), release_on(mia)] == ["2027-03-07", "2027-03-09"]
+    set_up(4, closed: ["sunday"])
+    expect [release_on(rex), release_on(mia)] == ["2027-03-09", "2027-03-10"]
+
+    kill()
+    start([])
+    expect [release_on(rex), release_on(mia)] == ["2027-03-09", "2027-03-10"]
+  })
+}
+
+test "a zone that turns today forward doesn't end a hold sooner" {
+  with_server(() => {
+    set_clock("2027-03-01T10:00:00Z")
+    set_up(1, time_zone: "America/Chicago")
+    set_clock("2027-03-02T01:00:00Z")
+    rex = new_animal()
+    expect staff().get(rex).text_at("arrived_on") == "2027-03-01"
+    expect release_on(rex) == "2027-03-03"
+    expect put_time_zone("Asia/Tokyo").text_at("today") == "2027-03-02"
+    expect release_on(rex) == "2027-03-04"
+
+    set_clock("2027-03-03T14:59:00Z")
+    expect staff().get(rex).json_at("adoptable") == "false"
+    set_clock("2027-03-03T15:00:00Z")
+    expect staff().get(rex).json_at("adoptable") == "true"
+  })
+}
+
+test "a new zone adds a day to a hold that was over, and doesn't stop a reclaim" {
+  with_server(() => {
+    (rex, _) = rex_and_ann()
+    set_clock("2027-03-05T12:00:00Z")
+    expect staff().get(rex).json_at("adoptable") == "true"
+    change_zone("America/Chicago")
+    expect staff().get(rex).json_at("adoptable") == "false" and release_on(rex) == "2027-03-06"
+    expect reclaim(rex).status() == 200
+  })
+}
+
+test "a refused zone changes nothing, and a distant one is reached by way of UTC" {
+  with_server(() => {
+    set_clock("2027-03-01T10:00:00Z")
+    expect refusal(put_time_zone("UTC")) == "409 not_set_up"
+    set_up(365, time_zone: "Pacific/Honolulu")
+    set_clock("2027-03-01T12:00:00Z")
+    (rex, shelter) = (new_animal(), staff().get("/shelter"))
+    expect refusal(put_time_zone("Pacific/Auckland")) == "409 zones_too_far_apart"
+    expect put_time_zone("Mars/Olympus").status() == 400
+    for outsider in [vet(), new_adopter("ann")] {
+      expect refusal(outsider.put("/shelter/time-zone", `{"time_zone":"UTC"}`)) == "403 wrong_role"
+    }
+
+    expect refusal(put_settings(365)) == "409 animals_in_care"
+    expect staff().get("/shelter").body == shelter.body and release_on(rex) == "2028-03-01"
+
+    change_zone("UTC")
+    change_zone("Pacific/Auckland")
+    expect release_on(rex) == "2028-03-03"
+    expect reclaim(rex).status() == 200
+    change_zone("Pacific/Honolulu")
+    change_zone("Pacific/Auckland")
+  })
+}
+
+test "two zones may be exactly 20 hours apart, by their clocks at that moment" {
+  with_server(() => {
+    set_up(3, time_zone: "Pacific/Honolulu")
+    _ = new_animal()
+    expect refusal(put_time_zone("Australia/Adelaide")) == "409 zones_too_far_apart"  // 20.5 hours
+    expect refusal(put_time_zone("Australia/Sydney")) == "409 zones_too_far_apart"
+    set_clock("2027-04-03T16:00:00Z")  // Sydney's summer time ends.
+    change_zone("Australia/Sydney")
+    expect refusal(put_time_zone("Pacific/Pago_Pago")) == "409 zones_too_far_apart"
+    change_zone("Pacific/Honolulu")
+  })
+}
+
+test "PUT /shelter takes another time zone only while no animal is in care" {
+  with_server(() => {
+    set_up(3)
+    rex = new_animal()
+    refused = put_settings(3, time_zone: "Asia/Tokyo")
+    expect refusal(refused) == "409 animals_in_care"
+    expect refused.text_at("message").contains("PUT /shelter/time-zone")
+    expect reclaim(rex).status() == 200
+    set_up(3, time_zone: "Asia/Tokyo")
+  })
+}
+
+test "of changes of zone and an arrival at the same time, each takes effect once" {
+  with_server(() => {
+    set_up(3)
+    rex = new_animal()
+    replies = simulate(only: [], () => tasks.map_index(3, i => {
+      if i == 0 { record_arrival("mia") } else { put_time_zone("America/Chicago") }
+    }))
+
+    expect replies.map(reply => reply.status()) == [201, 200, 200]
+    expect release_on(rex) == "2027-03-06"
+    expect release_on("/animals/{replies[0].text_at("id")}")[..] is "2027-03-05" | "2027-03-06"
+  })
+}
+
 // ## Crashes and disk faults
 
 test "everything outlasts a power failure, and the hold runs on meanwhile" {
@@ -440,6 +578,8 @@ test "data from before zone changes were counted opens as it was" {
     in_care = staff().get("/animals")
     animals = [0, 1].map(at => "/animals/{in_care.text_at("animals.{at}.id")}")
     expect animals.map(animal => release_on(animal)) == ["2027-01-10", "2027-01-13"]
+    change_zone("America/Chicago")
+    expect animals.map(animal => release_on(animal)) == ["2027-01-12", "2027-01-14"]
 
     tom = staff().get("/animals?status=reclaimed").text_at("animals.0.id")
     expect staff().get("/animals/{tom}/departure").json_at("on_medical_hold") == "true"
@@ -452,6 +592,7 @@ test "data from before zone changes were counted opens as it was" {
 const permissions: List<(Text, Text)> = [
   ("GET /shelter", "staff vet adopter"),
   ("PUT /shelter", "staff"),
+  ("PUT /shelter/time-zone", "staff"),
   ("PUT /shelter/days/2027-12-25", "staff"),
   ("DELETE /shelter/days/2027-12-25", "staff"),
   ("POST /adopters", "staff"),
@@ -531,6 +672,7 @@ fn set_up_customer(name: Str) -> Customer {
   move_clock(day * 2)
   expect hand_over(adopted, id_of(adopter)).status() == 200
   expect reclaim(reclaimed).status() == 200
+  expect put_time_zone("UTC").status() == 200
   Customer {
     people: [adopter],
     staff: [staff(), vet()],

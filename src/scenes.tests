@@ -37,6 +37,10 @@ pub fn set_up(hold_days: Int, closed: [Str] = [], time_zone: Str = "UTC") {
   expect put_settings(hold_days, closed, time_zone).status() == 200
 }
 
+pub fn put_time_zone(time_zone: Str) -> Reply {
+  staff().put("/shelter/time-zone", json.object().put("time_zone", time_zone).finish())
+}
+
 pub fn set_clock(timestamp: Str) {
   wanted = time.parse(timestamp) else panic("that isn't a timestamp")
   move_clock(wanted - Moment.from_ms(checkpoint().at))

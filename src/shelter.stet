@@ -1,6 +1,7 @@
 // What staff enter about the shelter.
 import time { Date }
 import tzdata
+import zone { Zone }
 import ./calendar { Calendar }
 
 pub type HoldDays = Int where 1 <= it <= 365
@@ -21,10 +22,18 @@ pub fn Shelter.set_time_zone(edit self, time_zone: ZoneName) {
   @zone_changes += 1
 }
 
-// Days begin and end at midnight where the shelter is.
-pub fn local_date(time_zone: ZoneName, now: Moment) -> Date {
-  zone = tzdata.load(time_zone) else panic("a ZoneName is in the database")
-  zone.to_local(now).date
+fn load(time_zone: ZoneName) -> Zone {
+  tzdata.load(time_zone) else panic("a ZoneName is in the database")
 }
 
+// Days begin and end at midnight where the shelter is.
+pub fn local_date(time_zone: ZoneName, now: Moment) -> Date { load(time_zone).to_local(now).date }
+
 pub fn Shelter.today(self, now: Moment) -> Date { local_date(@time_zone, now) }
+
+// One more day makes up for clocks that are up to 24 hours ahead. This limit leaves room for either
+// zone's clocks to change before a hold ends.
+pub fn Shelter.is_near(self, other: ZoneName, now: Moment) -> Bool {
+  apart = load(other).offset_at(now).seconds - load(@time_zone).offset_at(now).seconds
+  apart.abs() <= 20 * 3_600
+}

@@ -1,4 +1,4 @@
-// Staff enter the hold length and the calendar, and everyone may read them.
+// Staff enter the hold length, the time zone and the calendar, and everyone may read them.
 import error
 import json { Json }
 import time { Date }
@@ -13,6 +13,7 @@ import ./urgent
 pub fn add_routes(edit router: http.Router<Text>) {
   router.read("GET /shelter", show)
   router.write("PUT /shelter", set_up)
+  router.write("PUT /shelter/time-zone", set_time_zone)
   router.write("PUT /shelter/days/:date", set_day)
   router.write("DELETE /shelter/days/:date", reset_day)
 }
@@ -47,10 +48,15 @@ data Settings is Json { hold_days: HoldDays, time_zone: ZoneName, closed_weekday
 
 fn set_up(staff: AsStaff, request: Request, settings: Settings) -> Response {
   urgent.write(:shelter, request, staff.caller, (state, tx) => {
+    // A slip in the time zone lengthens no hold.
+    claim if succeeds and (old state).has_animals_in_care() {
+      state.find_shelter()?.time_zone == (old state).find_shelter()?.time_zone
+    }
+
     check_role(tx, :staff)
     if state.has_animals_in_care() and state.shelter().time_zone != settings.time_zone {
       fail error.conflict(
-        "The time zone can't change while animals are in care.",
+        "Animals are in care, so use PUT /shelter/time-zone, which adds a day to their holds.",
         code: "animals_in_care",
       )
     }
@@ -65,6 +71,25 @@ fn set_up(staff: AsStaff, request: Request, settings: Settings) -> Response {
     shelter.hold_days = settings.hold_days
     shelter.set_time_zone(settings.time_zone)
     shelter.calendar.set_week(settings.closed_weekdays, today)
+    state.put_shelter(shelter)
+    http.json_of(200, view(shelter, tx.now))
+  })
+}
+
+data NewZone is Json { time_zone: ZoneName }
+
+fn set_time_zone(staff: AsStaff, request: Request, new: NewZone) -> Response {
+  urgent.write(:shelter, request, staff.caller, (state, tx) => {
+    check_role(tx, :staff)
+    var shelter = state.shelter()
+    if state.has_animals_in_care() and not shelter.is_near(new.time_zone, tx.now) {
+      fail error.conflict(
+        "Animals are in care, and the two zones are over 20 hours apart. Change to UTC first.",
+        code: "zones_too_far_apart",
+      )
+    }
+
+    shelter.set_time_zone(new.time_zone)
     state.put_shelter(shelter)
     http.json_of(200, view(shelter, tx.now))
   })

@@ -110,15 +110,16 @@ pub State is saved_state.Stored {
       tx.keeps_rule("a closed day that has begun stays closed", past_stays_closed)
     proved require kept_past_stays_closed
 
-    // Another zone would move the midnight at which each hold ends.
-    zone_stays = shelters.all_changes(before.shelters, (_, was, now) => {
-      was is none
-        or was?.time_zone == now?.time_zone
+    // A zone that's further off could bring a hold's end forward by more than the day that it adds.
+    zone_is_near = shelters.all_changes(before.shelters, (_, was, now) => {
+      (some(earlier), some(shelter)) = (was, now) else return true
+      earlier.is_near(shelter.time_zone, tx.now)
         or not (before.has_animals_in_care() or after.has_animals_in_care())
     })
 
-    kept_zone_stays = tx.keeps_rule("the time zone stays while an animal is in care", zone_stays)
-    proved require kept_zone_stays
+    kept_zone_is_near =
+      tx.keeps_rule("the clocks move by at most 20 hours while an animal is in care", zone_is_near)
+    proved require kept_zone_is_near
 
     // An animal's extra days are the changes that have been counted since its arrival.
     zone_adds_day = shelters.all_changes(before.shelters, (_, was, now) => {

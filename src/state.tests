@@ -81,16 +81,21 @@ test "the calendar can't be removed, to start again without its past" {
     == "a closed day that has begun stays closed"
 }
 
-test "the time zone stays while an animal is in care" {
-  rule = "the time zone stays while an animal is in care"
-  moved = Shelter { ..two_day_shelter(), time_zone: "Asia/Tokyo", zone_changes: 1 }
-  var all_gone = state_with_rex()
+test "the clocks move by at most 20 hours while an animal is in care" {
+  rule = "the clocks move by at most 20 hours while an animal is in care"
+  var in_care = state_with_rex()
+  in_care.put_shelter(Shelter { ..two_day_shelter(), time_zone: "Pacific/Honolulu" })
+  near = Shelter { ..two_day_shelter(), time_zone: "Asia/Tokyo", zone_changes: 1 }
+  expect broken_rule(in_care, :staff, state => state.put_shelter(near)) is none
+
+  moved = Shelter { ..near, time_zone: "Pacific/Auckland" }
+  var all_gone = copy in_care
   reclaim_rex(edit all_gone)
   expect broken_rule(all_gone, :staff, state => state.put_shelter(moved)) is none
-  expect broken_rule(state_with_rex(), :staff, state => state.put_shelter(moved)) == rule
+  expect broken_rule(in_care, :staff, state => state.put_shelter(moved)) == rule
 
   // Nor may it move in the change in which the last one leaves, or the first one comes.
-  expect broken_rule(state_with_rex(), :staff, state => {
+  expect broken_rule(in_care, :staff, state => {
     reclaim_rex(edit state)
     state.put_shelter(moved)
   }) == rule

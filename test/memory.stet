@@ -54,6 +54,7 @@ fn stop_adoptions_when_memory_is_full() {
 
   longer = `{"hold_days":7,"time_zone":"UTC","closed_weekdays":["saturday","sunday"]}`
   _ = call(staff, "PUT", "/shelter", longer, 200)
+  _ = call(staff, "PUT", "/shelter/time-zone", `{"time_zone":"America/Chicago"}`, 200)
 
   _ = exec.stop(server, :kill, 0s)
 }
