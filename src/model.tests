@@ -5,7 +5,8 @@ import time
 import server/scenarios { Reply, TestClient, power_loss, start }
 import ./main
 import ./scenes {
-  hand_over, id_of, new_adopter, put_settings, reclaim, refusal, set_clock, set_up, staff, vet,
+  hand_over, id_of, new_adopter, put_settings, put_time_zone, reclaim, refusal, set_clock, set_up,
+  staff, vet,
 }
 
 with scenarios
@@ -38,6 +39,7 @@ type Event =
   | pass_days(Length)
   | wait_for_midnight(is_minute_early: Bool)
   | enter(hold_days: Length, Week, new_zone: Zone?)
+  | change_zone(Zone)
   | set_day(DaysAway, is_open: Bool?)  // none puts it back to the usual week
   | arrive
   | power_loss
@@ -65,10 +67,12 @@ fn is_summer_time(minute: Int) -> Bool {
   (latest.month == 3 and latest.day > 14) or 4 <= latest.month <= 10
 }
 
-fn Zone.day_at(self, minute: Int) -> Int {
+fn Zone.clock_at(self, minute: Int) -> Int {
   summer = if self is :new_york and is_summer_time(minute) { 60 } else { 0 }
-  (minute + @minutes_ahead + summer) / minutes_a_day
+  minute + @minutes_ahead + summer
 }
+
+fn Zone.day_at(self, minute: Int) -> Int { @clock_at(minute) / minutes_a_day }
 
 fn Week.closed_days(self) -> List<Int> {
   @closed.filter(weekday => weekday != @open).map(weekday => Int(weekday))
@@ -77,6 +81,7 @@ fn Week.closed_days(self) -> List<Int> {
 type Stray {
   arrived: Int,
   hold_days: Int,
+  extra_days: Int = 0,
   queue: List<Int> = [],
   medical_holds: Int = 0,
   status: Text = "in_care",
@@ -90,6 +95,7 @@ type Model {
   zone: Zone,
   minute: Int = start_minute,
   today: Int,
+  last_page: Int,  // the latest day that has begun, which is after today if a zone turned that back
   hold_days: Int = 2,
   closed_weekdays: List<Int> = [6],
   usually_open: Set<Int> = Set(),  // the days that were open by their weekday as they began
@@ -99,7 +105,7 @@ type Model {
 }
 
 fn Model.is_usually_open(self, number: Int) -> Bool {
-  if number > @today { return not @closed_weekdays.has(number % 7) }
+  if number > @last_page { return not @closed_weekdays.has(number % 7) }
   @usually_open.has(number) and not @cut_short.has(number)
 }
 
@@ -107,18 +113,17 @@ fn Model.is_open(self, number: Int) -> Bool { @dates.get(number) else @is_usuall
 
 // Turns the calendar to the day that the clock shows. A new zone can turn it back.
 fn Model.turn_page(edit self) {
-  new_today = @zone.day_at(@minute)
-  for number in @today + 1..new_today + 1 {
-    if @is_usually_open(number) { @usually_open.add(number) }
+  @today = @zone.day_at(@minute)
+  while @last_page < @today {
+    if @is_usually_open(@last_page + 1) { @usually_open.add(@last_page + 1) }
+    @last_page += 1
   }
-
-  @usually_open.retain(number => number <= new_today)
-  @cut_short.retain(number => number <= new_today)
-  @today = new_today
 }
 
+fn Model.has_animals_in_care(self) -> Bool { @strays.any(stray => stray.status == "in_care") }
+
 fn Model.release_day(self, stray: Stray) -> Int {
-  var last = stray.arrived, left = max(stray.hold_days, @hold_days)
+  var last = stray.arrived, left = max(stray.hold_days, @hold_days) + stray.extra_days
   while left > 0 {
     last += 1
     if @is_open(last) { left -= 1 }
@@ -157,18 +162,30 @@ fn Model.undergo(edit self, event: Event) -> Text {
     }
     :enter(hold_days, week, new_zone) => {
       zone = new_zone else @zone
-      if zone != @zone and @strays.any(stray => stray.status == "in_care") {
-        return "409 animals_in_care"
-      }
-
+      if zone != @zone and @has_animals_in_care() { return "409 animals_in_care" }
       @zone = zone
       @turn_page()
+
+      // The new week applies from tomorrow, even if that had begun in another zone.
+      today = @today
+      @usually_open.retain(number => number <= today)
+      @cut_short.retain(number => number < today)
+      @last_page = today
+
       @hold_days = hold_days
       @closed_weekdays = week.closed_days()
-      _ = @cut_short.swap_remove(@today)
       if @is_usually_open(@today) and @closed_weekdays.has(@today % 7) {
         @cut_short.add(@today)
         _ = @dates.get_or_insert(@today, false)
+      }
+    }
+    :change_zone(zone) => if zone != @zone {
+      minutes_apart = (zone.clock_at(@minute) - @zone.clock_at(@minute)).abs()
+      if minutes_apart > 20 * 60 and @has_animals_in_care() { return "409 zones_too_far_apart" }
+      @zone = zone
+      @turn_page()
+      for edit stray in @strays {
+        if stray.status == "in_care" { stray.extra_days += 1 }
       }
     }
     :set_day(away, is_open) => {
@@ -249,6 +266,7 @@ fn Desk.undergo(edit self, event: Event, model: Model) -> Text {
       closed = week.closed_days().map(weekday => weekdays[weekday])
       return outcome(put_settings(hold_days, closed, (new_zone else model.zone).id))
     }
+    :change_zone(zone) => return outcome(put_time_zone(zone.id))
     :set_day(away, is_open) => {
       path = "/shelter/days/{date_of(model.today + away)}"
       wanted = is_open else return outcome(staff().delete(path))
@@ -385,7 +403,8 @@ fn adopt_them_all(edit desk: Desk, edit model: Model) {
 // The shelter is empty between the two rounds, and moves to the second zone then.
 fn compare_rounds(first_zone: Zone, first: [Step], second_zone: Zone, second: [Step]) {
   scenarios.run(main.main, settings: scenes.server_settings(), () => {
-    var model = Model { zone: first_zone, today: first_zone.day_at(start_minute) }
+    today = first_zone.day_at(start_minute)
+    var model = Model { zone: first_zone, today, last_page: today }
     set_clock_to(model.minute)
     set_up(2, closed: ["sunday"], time_zone: first_zone.id)
     var desk = Desk { adopters: [new_adopter("ann"), new_adopter("bo"), new_adopter("cy")] }
