@@ -85,7 +85,7 @@ fn Animal.hold_days(self, shelter: Shelter) -> hold.OpenDays {
   max(@hold_days_at_arrival, shelter.hold_days) + extra_days
 }
 
-spec fn Animal.has_waited(self, shelter: Shelter, today: Date) -> Bool {
+pub spec fn Animal.has_waited(self, shelter: Shelter, today: Date) -> Bool {
   waited = hold.full_open_days(shelter.calendar, @arrived_on, today)
   extra_days = shelter.zone_changes - @zone_changes_at_arrival
   waited >= @hold_days_at_arrival + extra_days and waited >= shelter.hold_days + extra_days

@@ -19,6 +19,20 @@ spec fn open_days_between(calendar: Calendar, first: time.DayNumber, last: time.
   open_days_between(calendar, first, last - 1) + if is_open { 1 } else { 0 }
 }
 
+pub proof fn a_day_counts_at_most_once(
+  calendar: Calendar,
+  first: time.DayNumber,
+  last: time.DayNumber,
+  other: time.DayNumber,
+) {
+  require other <= last + 1
+  decreases last - other + 1
+
+  claim open_days_between(calendar, first, other) <= open_days_between(calendar, first, last) + 1
+
+  if other < last { a_day_counts_at_most_once(calendar, first, last - 1, other) }
+}
+
 // Returns the first day on which the animal may be adopted.
 pub fn release_day(calendar: Calendar, arrived_on: Date, length: OpenDays) -> Date {
   claim every today: Date {

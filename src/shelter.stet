@@ -31,9 +31,12 @@ pub fn local_date(time_zone: ZoneName, now: Moment) -> Date { load(time_zone).to
 
 pub fn Shelter.today(self, now: Moment) -> Date { local_date(@time_zone, now) }
 
+pub fn seconds_ahead(time_zone: ZoneName, now: Moment) -> Int {
+  load(time_zone).offset_at(now).seconds
+}
+
 // One more day makes up for clocks that are up to 24 hours ahead. This limit leaves room for either
 // zone's clocks to change before a hold ends.
 pub fn Shelter.is_near(self, other: ZoneName, now: Moment) -> Bool {
-  apart = load(other).offset_at(now).seconds - load(@time_zone).offset_at(now).seconds
-  apart.abs() <= 20 * 3_600
+  (seconds_ahead(other, now) - seconds_ahead(@time_zone, now)).abs() <= 20 * 3_600
 }

@@ -9,6 +9,7 @@ import ./calendar { Calendar, ClosedWeekdays, DayHasBegun, Weekday }
 import ./shelter { HoldDays, local_date, Shelter, ZoneName }
 import ./state { database }
 import ./urgent
+import ./zone_change { is_zone_change }
 
 pub fn add_routes(edit router: http.Router<Text>) {
   router.read("GET /shelter", show)
@@ -80,6 +81,16 @@ data NewZone is Json { time_zone: ZoneName }
 
 fn set_time_zone(staff: AsStaff, request: Request, new: NewZone) -> Response {
   urgent.write(:shelter, request, staff.caller, (state, tx) => {
+    claim identical(state.animals, old state.animals)
+    claim if succeeds {
+      (old state).find_shelter() is some(before)
+        and state.find_shelter() is some(after)
+        and after.time_zone == new.time_zone
+        and (identical(after, before)
+          or not state.has_animals_in_care()
+          or is_zone_change(before, after, tx.now))
+    }
+
     check_role(tx, :staff)
     var shelter = state.shelter()
     if state.has_animals_in_care() and not shelter.is_near(new.time_zone, tx.now) {
