@@ -54,11 +54,14 @@ fn main() {
     _ = call(vet, "POST", "/animals/{animal}/medical-holds", reason, 201)
   }
 
+  // That's one more Monday for each animal.
+  _ = call(staff, "PUT", "/shelter/time-zone", `{"time_zone":"America/Chicago"}`, 200)
+
   // It's all really on the disk.
   _ = exec.stop(server, :kill, 0s)
   server = start()
   page = json.parse(call(staff, "GET", "/animals?limit=200", "", 200))
-  release_on = last_closure.plus_days(365 * 7 + 1) else panic("that's a date")
+  release_on = last_closure.plus_days(366 * 7 + 1) else panic("that's a date")
   if page.at("animals").item(0).at("release_on").text() != "{release_on}" {
     panic("the hold is miscounted")
   }
