@@ -32,7 +32,8 @@ None.
   today doesn't count either, and is listed as closed. A date that staff have set overrides the
   weekdays, until they undo it.
 - A new time zone applies at once, so it can turn today's date back or forward. Arrival dates,
-  queues, medical holds and the calendar stay as they are.
+  queues, medical holds and the calendar stay as they are. So the day on which the shelter was set
+  up still doesn't count, even if a new zone makes it tomorrow.
 - Each change of zone adds one open day for each animal then in care, on top of its hold length.
   That's so even if its hold was over, and even for a change back. Later arrivals get none. Sending
   the zone that's already set changes nothing, but another name for it, such as Etc/UTC for UTC, is
