@@ -1,7 +1,8 @@
 # Notes
 
 ## Open questions
-None.
+- Does "the date that I was first given" outlast a cancelled offer? As built it doesn't: each offer
+  has its own, so a new offer for fewer days can end before the cancelled one would have.
 
 ## Rules that must always hold
 1. Nobody adopts my lost pet before its hold is over. Only full open days count: never the day it
@@ -18,6 +19,11 @@ None.
 9. A change of time zone never makes my pet's hold end at an earlier moment.
 10. The time zone never changes while an animal is in care without adding an open day to that
     animal's hold.
+11. I'm never recorded as a no-show until the date that I was first given has ended, and I've had
+    all my full open days to collect.
+12. An offer never stands in the way of an owner's reclaim, and never lets anyone adopt early or out
+    of turn.
+13. No other adopter is told of my offer or my deadline.
 
 ## Other rules
 - A hold starts when the arrival is recorded. The machine's clock is trusted, and no arrival is
@@ -42,7 +48,25 @@ None.
   clocks are then at most 20 hours from the shelter's. Staff can go further by way of UTC.
 - Adopters may join a queue during either kind of hold. Joining again keeps a place, and someone who
   left and comes back goes to the end.
-- Staff may take anyone off a queue. Nobody's place expires by itself.
+- Staff may take anyone off a queue, even with an offer open. No place or offer expires by itself: a
+  late adopter may still collect, and a handover needs no offer.
+- An offer is refused wherever a handover to that adopter would be, with the same code. After that
+  come `already_offered`, if the animal has an open offer, and `too_many_offers`.
+- An offer gives 1 to 30 full open days. Only days after the offer, and not before the animal's
+  `release_on`, count. `collect_by` is the last of them. It follows the calendar, but is never
+  earlier than the date first given. The offer is overdue from the shelter's midnight at its end.
+- An offer is `open` until the first of these, and then never changes: `collected` by the handover,
+  `no_show`, `left_queue` if the adopter gives up their place or is taken off, or `cancelled` by a
+  reclaim, a medical hold or any change of the hold length or time zone. After a cancellation the
+  adopter keeps their place, and staff may offer again.
+- An offer that has ended shows the `collect_by` first given, but a no-show shows the one missed.
+- A no-show takes an overdue adopter off the queue. Its refusals are, in order, `reclaimed` or
+  `adopted`, `no_offer` and `not_overdue`.
+- A place shows `collect_by` only while that adopter has the open offer. After a no-show it has the
+  status `no_show`, even once the animal has left, until they join again at the back. They have no
+  place to give up meanwhile.
+- The list of pickups has each adoptable animal that someone is waiting for. Every page but the last
+  is full.
 - Staff or a veterinarian may place a medical hold. An animal may have several, and each is lifted
   by itself. The waiting period runs on meanwhile.
 - Adopters see that an animal is on a medical hold, and how many are waiting for it.
@@ -51,12 +75,12 @@ None.
 - An animal that comes back to the shelter is a new arrival, with a new hold and an empty queue.
 - Limits: a hold is 1 to 365 days, and a week has an open day. The calendar lists up to 10,000
   dates, and then refuses any change that would list another. An animal has up to 1,000 adopters
-  waiting and 100 medical holds. A name has up to 200 characters, and a description or a reason
-  2,000.
+  waiting, 100 medical holds at once and 100 offers in all. A name has up to 200 characters, and a
+  description or a reason 2,000.
 - An adopter may ask to join or leave a queue 1,000 times in 24 hours, and then gets 429. They can
   still check their places. A restart begins the count again.
 - When the server is too short of memory to take new records, it still takes whatever stops an
   adoption: a reclaim, a medical hold, or a change to the calendar, the hold length or the time
   zone. One that adds over about 1 KB still gets 507 `memory`. Its message says that nothing was
   recorded, that the animal may still be handed over, and how to send it again in a shorter form.
-  README.md gives the limit on huge records.
+  Open offers make no difference to what it takes. README.md gives the limit on huge records.
