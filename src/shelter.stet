@@ -14,6 +14,17 @@ pub data Shelter {
   // Each one adds an open day for the animals then in care. Counting them here leaves the animals'
   // records alone, so that a change is small enough to be saved when memory is short.
   zone_changes: Size = 0,
+  hold_changes: Size = 0,
+}
+
+// Each new hold length or time zone cancels every open offer. An offer keeps this count, and is
+// open only while it stays the same, so that too leaves the animals' records alone.
+pub fn Shelter.settings_changes(self) -> Int { @hold_changes + @zone_changes }
+
+pub fn Shelter.set_hold_days(edit self, hold_days: HoldDays) {
+  if hold_days == @hold_days { return }
+  @hold_days = hold_days
+  @hold_changes += 1
 }
 
 pub fn Shelter.set_time_zone(edit self, time_zone: ZoneName) {

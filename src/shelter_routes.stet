@@ -69,7 +69,7 @@ fn set_up(staff: AsStaff, request: Request, settings: Settings) -> Response {
       calendar: Calendar(settings.closed_weekdays, today),
     }
 
-    shelter.hold_days = settings.hold_days
+    shelter.set_hold_days(settings.hold_days)
     shelter.set_time_zone(settings.time_zone)
     shelter.calendar.set_week(settings.closed_weekdays, today)
     state.put_shelter(shelter)

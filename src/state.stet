@@ -131,6 +131,16 @@ pub State is saved_state.Stored {
     kept_zone_adds_day = tx.keeps_rule("each new time zone adds an open day", zone_adds_day)
     proved require kept_zone_adds_day
 
+    // A count that stood still would leave offers open, and one that went back would reopen them.
+    holds_counted = shelters.all_changes(before.shelters, (_, was, now) => {
+      (some(earlier), some(shelter)) = (was, now) else return true
+      added = if shelter.hold_days == earlier.hold_days { 0 } else { 1 }
+      shelter.hold_changes - earlier.hold_changes == added
+    })
+
+    kept_holds_counted = tx.keeps_rule("each new hold length is counted", holds_counted)
+    proved require kept_holds_counted
+
     staff_register = is_staff or adopters.all_changes(before.adopters, (_, _, _) => false)
     kept_staff_register = tx.keeps_rule("only staff register adopters", staff_register)
     proved require kept_staff_register

@@ -2,7 +2,7 @@
 // would notice if a rule were weakened or removed.
 import time { Date }
 import ./calendar { Calendar, DayHasBegun }
-import ./shelter { ZoneName }
+import ./shelter { HoldDays, ZoneName }
 import ./samples { march, medical_hold, rex, two_day_shelter }
 
 fn state_with_rex(queue: [Str] = []) -> State {
@@ -119,6 +119,21 @@ test "each new time zone adds an open day, and nothing else adds one or takes it
   count = each(0, 4, 5, 6, 7)
   expect may_count_zone_changes("Asia/Tokyo", count) == (count == 6)
   expect may_count_zone_changes("UTC", count) == (count == 5)
+}
+
+fn may_count_hold_changes(hold_days: HoldDays, hold_changes: Size) -> Bool {
+  var before = State {}
+  before.put_shelter(Shelter { ..two_day_shelter(), hold_changes: 5 })
+  after = Shelter { ..two_day_shelter(), hold_days, hold_changes }
+  broken = broken_rule(before, :staff, state => state.put_shelter(after))
+  expect broken is none or broken == "each new hold length is counted"
+  broken is none
+}
+
+test "each new hold length is counted, and nothing else moves the count" {
+  count = each(0, 4, 5, 6, 7)
+  expect may_count_hold_changes(each(1, 3), count) == (count == 6)
+  expect may_count_hold_changes(2, count) == (count == 5)
 }
 
 test "a hold starts when staff record the arrival, and stays on record" {
