@@ -2,6 +2,7 @@
 import time { Date }
 import server/store
 import ./hold
+import ./offer { EndedOffer, Ending, last_day, Offer, OfferDays }
 import ./refusal { Refusal }
 import ./shelter { HoldDays, Shelter }
 
@@ -21,6 +22,10 @@ pub type Animal {
   pub readonly queue: List<Text> = [],                 // adopters' ids, the earliest first
   pub readonly medical_holds: List<MedicalHold> = [],  // those that haven't been lifted
   pub readonly departure: Departure? = none,
+  // The latest offer, until its end is recorded. New settings cancel it without touching this
+  // record, so ask `open_offer` whether it's open.
+  pub readonly offer: Offer? = none,
+  pub readonly ended_offers: List<EndedOffer> = [],  // the oldest first
 }
   // Nobody has two places.
   // allow(slow-guard): a queue has at most max_queue adopters
@@ -29,6 +34,11 @@ pub type Animal {
   // Whoever adopted it was first in the queue, and it had no medical hold.
   claim if @departure?.to is some(:adopter(adopter)) {
     @queue.first() == adopter and @medical_holds.is_empty()
+  }
+
+  // An offer doesn't outlast the adopter's turn, a medical hold or the animal's stay.
+  claim if @offer is some(offer) {
+    @queue.first() == offer.adopter and @medical_holds.is_empty() and @departure is none
   }
 
   // Once it has left, nothing about it changes.
@@ -125,7 +135,7 @@ pub fn Animal.join(edit self, adopter: Str) {
   @queue.push(adopter)
 }
 
-pub fn Animal.leave(edit self, adopter: Str) {
+pub fn Animal.leave(edit self, adopter: Str, settings_changes: Int) {
   claim succeeds == (old @departure is none and (old @queue).has(adopter))
   claim if succeeds { @queue == (old @queue).filter(other => other != adopter) }
 
@@ -135,7 +145,61 @@ pub fn Animal.leave(edit self, adopter: Str) {
   }
 
   @check_in_care()
-  _ = @queue.remove(@queue.find(adopter) else fail Refusal.not_in_queue)
+  at = @queue.find(adopter) else fail Refusal.not_in_queue
+  if at == 0 { @end_offer(:left_queue, settings_changes) }
+  _ = @queue.remove(at)
+}
+
+// ## Offers
+
+const max_offers = 100
+
+// `settings_changes` is the shelter's count of those.
+fn Animal.open_offer(self, settings_changes: Int) -> read Offer? {
+  offer = try @offer
+  if offer.settings_changes == settings_changes { offer } else { none }
+}
+
+// This is none unless the adopter has the open offer.
+pub fn Animal.collect_by(self, adopter: Str, shelter: Shelter) -> Date? {
+  offer = try @open_offer(shelter.settings_changes())
+  if offer.adopter != adopter { return none }
+  offer.collect_by(shelter.calendar, @release_day(shelter))
+}
+
+pub fn Animal.make_offer(
+  edit self,
+  adopter: Str,
+  days: OfferDays,
+  shelter: Shelter,
+  today: Date,
+  offered_by: Str,
+) {
+  @check_turn(adopter, shelter, today)
+  if @open_offer(shelter.settings_changes()) is not none { fail Refusal.already_offered }
+  made = @ended_offers.size + if @offer is none { 0 } else { 1 }
+  if made >= max_offers { fail Refusal.too_many_offers }
+
+  @cancel_offer()
+  @offer = Offer {
+    adopter,
+    days,
+    offered_on: today,
+    offered_by,
+    first_collect_by: last_day(shelter.calendar, today, @release_day(shelter), days),
+    settings_changes: shelter.settings_changes(),
+  }
+}
+
+// An offer that new settings have already cancelled stays cancelled.
+fn Animal.end_offer(edit self, ending: Ending, settings_changes: Int) {
+  if @open_offer(settings_changes) is none { @cancel_offer() } else { @record_ending(ending) }
+}
+
+fn Animal.cancel_offer(edit self) { @record_ending(:cancelled) }
+
+fn Animal.record_ending(edit self, ending: Ending) {
+  if @offer.take() is some(offer) { @ended_offers.push(EndedOffer { offer, ending }) }
 }
 
 // ## Medical holds
@@ -148,6 +212,7 @@ pub fn Animal.place_medical_hold(edit self, medical_hold: MedicalHold) {
 
   @check_in_care()
   if @medical_holds.size >= max_medical_holds { fail Refusal.too_many_medical_holds }
+  @cancel_offer()
   @medical_holds.push(medical_hold)
 }
 
@@ -172,6 +237,7 @@ pub fn Animal.reclaim(edit self, owner: Name, now: Moment, recorded_by: Str) {
   claim if succeeds { @departure?.to == :owner(owner) } else { self == old self }
 
   @check_in_care()
+  @cancel_offer()
   @departure = Departure { to: :owner(owner), at: now, recorded_by }
 }
 
@@ -192,6 +258,12 @@ pub fn Animal.is_adoptable(self, shelter: Shelter, today: Date) -> Bool {
   true
 }
 
+// Fails unless the animal may go to this adopter today.
+fn Animal.check_turn(self, adopter: Str, shelter: Shelter, today: Date) {
+  @check_adoptable(shelter, today)
+  if @queue.first() != adopter { fail Refusal.not_first_in_queue }
+}
+
 // Staff name the adopter in front of them, so a queue that has just changed can't put the animal
 // down as someone else's.
 pub fn Animal.hand_over(edit self, adopter: Str, shelter: Shelter, now: Moment, recorded_by: Str) {
@@ -205,7 +277,7 @@ pub fn Animal.hand_over(edit self, adopter: Str, shelter: Shelter, now: Moment, 
   // An owner who comes on the day of the arrival, or the day after, always finds their pet here.
   claim if succeeds { time.days_between(@arrived_on, shelter.today(now)) >= 2 }
 
-  @check_adoptable(shelter, shelter.today(now))
-  if @queue.first() != adopter { fail Refusal.not_first_in_queue }
+  @check_turn(adopter, shelter, shelter.today(now))
+  @end_offer(:collected, shelter.settings_changes())
   @departure = Departure { to: :adopter(adopter), at: now, recorded_by }
 }

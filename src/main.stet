@@ -12,6 +12,7 @@ import ./animal { Animal }
 import ./animal_routes
 import ./departure_routes
 import ./medical_routes
+import ./offer_routes
 import ./privacy
 import ./queue_routes
 import ./shelter_routes
@@ -37,6 +38,7 @@ fn add_routes(edit router: http.Router<Text>) {
   adopter_routes.add_routes(edit router)
   animal_routes.add_routes(edit router)
   queue_routes.add_routes(edit router)
+  offer_routes.add_routes(edit router)
   medical_routes.add_routes(edit router)
   departure_routes.add_routes(edit router)
   router.health("/healthz", () => true)

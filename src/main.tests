@@ -7,8 +7,8 @@ import server/scenarios {
   start, start_command, wait,
 }
 import ./scenes {
-  hand_over, id_of, join, new_adopter, new_animal, place_medical_hold, put_settings, put_time_zone,
-  reclaim, refusal, set_clock, set_up, staff, vet,
+  hand_over, id_of, join, make_offer, new_adopter, new_animal, place_medical_hold, put_settings,
+  put_time_zone, reclaim, refusal, set_clock, set_up, staff, vet,
 }
 
 with scenarios
@@ -608,6 +608,8 @@ const permissions: List<(Text, Text)> = [
   ("DELETE /animals/x/place", "adopter"),
   ("GET /animals/x/queue", "staff"),
   ("DELETE /animals/x/queue/x", "staff"),
+  ("POST /animals/x/offers", "staff"),
+  ("GET /animals/x/offers", "staff"),
   ("POST /animals/x/medical-holds", "staff vet"),
   ("GET /animals/x/medical-holds", "staff vet"),
   ("DELETE /animals/x/medical-holds/x", "vet"),
@@ -670,6 +672,10 @@ fn set_up_customer(name: Str) -> Customer {
   expect vet().delete(place_medical_hold(staff(), adopted)).status() == 204
   _ = place_medical_hold(vet(), waiting)
   move_clock(day * 2)
+  for animal in [adopted, reclaimed] {
+    expect make_offer(animal, id_of(adopter), 1).status() == 201
+  }
+
   expect hand_over(adopted, id_of(adopter)).status() == 200
   expect reclaim(reclaimed).status() == 200
   expect put_time_zone("UTC").status() == 200
@@ -681,6 +687,7 @@ fn set_up_customer(name: Str) -> Customer {
       "/adopters/*",
       "POST /animals",
       "/animals/:id/queue/*",
+      "/animals/:id/offers",
       "/animals/:id/medical-holds/*",
       "/animals/:id/reclaim",
       "/animals/:id/handover",

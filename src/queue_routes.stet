@@ -59,7 +59,8 @@ fn leave(adopter: AsAdopter, request: Request, id: Str) -> Response {
 
 pub fn leave_queue(edit state: State, tx: Tx, id: Str) -> Response {
   check_role(tx, :adopter)
-  _ = state.edit_animal(id, animal => animal.leave(tx.user_id))
+  settings_changes = state.settings_changes()
+  _ = state.edit_animal(id, animal => animal.leave(tx.user_id, settings_changes))
   http.empty(204)
 }
 
@@ -88,7 +89,8 @@ fn show_queue(_: AsStaff, request: Request, id: Str) -> QueueView {
 fn remove_adopter(staff: AsStaff, request: Request, id: Str, adopter: Str) -> Response {
   database.write(request, staff.caller, (state, tx) => {
     check_role(tx, :staff)
-    _ = state.edit_animal(id, animal => animal.leave(adopter))
+    settings_changes = state.settings_changes()
+    _ = state.edit_animal(id, animal => animal.leave(adopter, settings_changes))
     http.empty(204)
   })
 }

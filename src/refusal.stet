@@ -11,6 +11,8 @@ pub type Refusal =
   | queue_full
   | no_such_medical_hold
   | too_many_medical_holds
+  | already_offered
+  | too_many_offers
 
 pub fn Refusal.error(self) -> error.Error {
   match self {
@@ -23,5 +25,7 @@ pub fn Refusal.error(self) -> error.Error {
     :queue_full => error.conflict("This animal's queue is full.", code: "{self}")
     :no_such_medical_hold => error.new(404, "This animal has no such medical hold.", code: "{self}")
     :too_many_medical_holds => error.conflict("This animal has too many holds.", code: "{self}")
+    :already_offered => error.conflict("This animal has an open offer.", code: "{self}")
+    :too_many_offers => error.conflict("This animal has had too many offers.", code: "{self}")
   }
 }

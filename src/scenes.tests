@@ -62,6 +62,11 @@ pub fn hand_over(animal: Str, adopter_id: Str) -> Reply {
   staff().post("{animal}/handover", json.object().put("adopter", adopter_id).finish())
 }
 
+pub fn make_offer(animal: Str, adopter_id: Str, days: Int) -> Reply {
+  offer = json.object().put("adopter", adopter_id).put("days", days)
+  staff().post("{animal}/offers", offer.finish())
+}
+
 // Returns the new hold's path.
 pub fn place_medical_hold(by: TestClient, animal: Str) -> Text {
   id = by.post("{animal}/medical-holds", `{"reason":"kennel cough"}`).text_at("id")

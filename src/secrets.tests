@@ -23,6 +23,7 @@ fn pry(edit worlds: Worlds, ann: TestClient, animal: Str) {
     post_text(ann, "{animal}/handover", "adopter", id_of(ann)),
     post_text(ann, "{animal}/reclaim", "owner", "Olga"),
     post_text(ann, "{animal}/medical-holds", "reason", "fleas"),
+    ann.post("{animal}/offers", json.object().put("adopter", id_of(ann)).put("days", 1).finish()),
     ann.delete("{animal}/queue/{id_of(ann)}"),
     ann.get("{animal}/place"),
     ann.delete("{animal}/place"),

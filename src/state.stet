@@ -42,6 +42,11 @@ const shelter_key = "shelter"
 
 pub fn State.find_shelter(self) -> Shelter? { @shelters.get(shelter_key) }
 
+// This doesn't copy the shelter, whose calendar may be large.
+pub fn State.settings_changes(self) -> Int {
+  @shelters.read(shelter_key, shelter => shelter.settings_changes()) else 0
+}
+
 const max_dates = 10_000
 
 // A calendar that was saved with too many dates may still be changed, but may not grow.

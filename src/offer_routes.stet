@@ -1,0 +1,83 @@
+// Staff give the first adopter a deadline to collect an animal.
+import json { Json }
+import time { Date }
+import server/http { Created, Reply, Request, Response }
+import server/verbs { Verbs }
+import ./access { AsStaff, check_role }
+import ./adopter_routes { AdopterView }
+import ./animal { Animal }
+import ./offer { EndedOffer, Offer, OfferDays }
+import ./shelter { Shelter }
+import ./state { database, State }
+
+pub fn add_routes(edit router: http.Router<Text>) {
+  router.write("POST /animals/:id/offers", make)
+  router.read("GET /animals/:id/offers", list)
+}
+
+type Outcome = open | collected | left_queue | cancelled
+
+data OfferView is Json {
+  adopter: AdopterView,
+  days: Int,
+  offered_on: Date,
+  offered_by: Text,
+  outcome: Outcome,
+  collect_by: Date,
+}
+
+fn view(state: State, offer: Offer, outcome: Outcome, collect_by: Date) -> OfferView {
+  OfferView {
+    adopter: adopter_routes.view(state, offer.adopter),
+    days: offer.days,
+    offered_on: offer.offered_on,
+    offered_by: offer.offered_by,
+    outcome,
+    collect_by,
+  }
+}
+
+fn ended_view(state: State, ended: EndedOffer) -> OfferView {
+  first_given = ended.offer.first_collect_by
+  match ended.ending {
+    :collected => view(state, ended.offer, :collected, first_given)
+    :left_queue => view(state, ended.offer, :left_queue, first_given)
+    :cancelled => view(state, ended.offer, :cancelled, first_given)
+  }
+}
+
+fn pending_view(state: State, animal: Animal, offer: Offer, shelter: Shelter) -> OfferView {
+  match animal.collect_by(offer.adopter, shelter) {
+    some(collect_by) => view(state, offer, :open, collect_by)
+    none => view(state, offer, :cancelled, offer.first_collect_by)
+  }
+}
+
+data NewOffer is Json { adopter: Text, days: OfferDays }
+
+fn make(staff: AsStaff, request: Request, id: Str, new: NewOffer) -> Response {
+  database.write(request, staff.caller, (state, tx) => {
+    check_role(tx, :staff)
+    shelter = state.shelter()
+    offered = state.edit_animal(id, animal => {
+      animal.make_offer(new.adopter, new.days, shelter, shelter.today(tx.now), tx.user_id)
+    })
+
+    offer = offered.offer else panic("an offer has just been made")
+    Created(view(state, offer, :open, offer.first_collect_by)).respond()
+  })
+}
+
+data OfferList is Json { offers: List<OfferView> }
+
+fn list(_: AsStaff, request: Request, id: Str) -> OfferList {
+  database.read(request, state => {
+    animal = state.animal(id)
+    var offers = animal.ended_offers.map(ended => ended_view(state, ended))
+    if animal.offer is some(offer) {
+      offers.push(pending_view(state, animal, offer, state.shelter()))
+    }
+
+    OfferList { offers }
+  })
+}

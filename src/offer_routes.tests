@@ -1,0 +1,180 @@
+// Offers, on the real server. Times are in UTC, and dates in 2027.
+import tasks
+import server/scenarios { Reply, TestClient }
+import ./main
+import ./scenes {
+  hand_over, id_of, join, make_offer, new_adopter, new_animal, place_medical_hold, put_time_zone,
+  reclaim, refusal, set_clock, set_up, staff, vet,
+}
+
+with scenarios
+
+// The shelter is set up on Monday 03-01. Rex is due on the 5th, and Ann and then Bo wait for him.
+fn with_queue(scene: fn(Str, TestClient, TestClient)) {
+  scenarios.run(main.main, settings: scenes.server_settings(), () => {
+    go_to("03-01T10:00")
+    set_up(3, closed: ["sunday"])
+    (rex, ann, bo) = (new_animal(), new_adopter("ann"), new_adopter("bo"))
+    expect [join(ann, rex), join(bo, rex)] == [1, 2]
+    scene(rex, ann, bo)
+  })
+}
+
+// Ann then has the usual offer, which is made on Friday 03-05 for 2 days.
+fn with_offer(scene: fn(Str, TestClient, TestClient)) {
+  with_queue((rex, ann, bo) => {
+    go_to("03-05T10:00")
+    expect make_offer(rex, id_of(ann), 2).status() == 201
+    scene(rex, ann, bo)
+  })
+}
+
+fn go_to(time: Str) { set_clock("2027-{time}:00Z") }
+
+fn set_day(date: Str, is_open: Bool) {
+  expect staff().put("/shelter/days/2027-{date}", "\{\"open\":{is_open}}").status() == 204
+}
+
+// Each is in the form "ann open 03-08".
+fn offers(animal: Str) -> List<Text> {
+  shown = staff().get("{animal}/offers")
+  List.filled_by(shown.int_at("offers.size"), at => {
+    fields =
+      ["adopter.name", "outcome", "collect_by"].map(name => shown.text_at("offers.{at}.{name}"))
+    fields.join(" ").replace("2027-", "")
+  })
+}
+
+// ## Making an offer
+
+test "staff make an offer to the first adopter, once the hold is over" {
+  with_queue((rex, ann, bo) => {
+    go_to("03-04T10:00")
+    expect refusal(make_offer(rex, id_of(ann), 2)) == "409 stray_hold"
+
+    go_to("03-05T10:00")
+    expect refusal(make_offer(rex, id_of(bo), 2)) == "409 not_first_in_queue"
+    for days in [0, 31] { expect make_offer(rex, id_of(ann), days).status() == 400 }
+
+    expect offers(rex).is_empty()
+    made = make_offer(rex, id_of(ann), 2)
+    expect made.status() == 201
+    expect made.json_at("adopter") == staff().get("{rex}/queue").json_at("queue.0")
+    expect made.int_at("days") == 2 and made.text_at("offered_on") == "2027-03-05"
+    expect made.text_at("offered_by") == "staff:sam" and made.text_at("outcome") == "open"
+    expect made.text_at("collect_by") == "2027-03-08"
+    expect staff().get("{rex}/offers").json_at("offers.0") == made.body
+
+    expect refusal(make_offer(rex, id_of(ann), 2)) == "409 already_offered"
+    expect refusal(make_offer(rex, id_of(bo), 2)) == "409 not_first_in_queue"
+  })
+}
+
+test "an offer without a shelter or an animal is refused as a handover is" {
+  scenarios.run(main.main, settings: scenes.server_settings(), () => {
+    expect refusal(make_offer("/animals/x", "ann", 1)) == "409 not_set_up"
+    expect staff().get("/animals/x/offers").status() == 404
+    expect staff().delete("/animals/x/queue/ann").status() == 404
+    set_up(3)
+    expect make_offer("/animals/x", "ann", 1).status() == 404
+  })
+}
+
+test "of two offers at the same time, exactly one is recorded" {
+  with_queue((rex, ann, _) => {
+    go_to("03-05T10:00")
+    id = id_of(ann)
+    statuses = simulate(only: [], () => tasks.map_index(2, _ => make_offer(rex, id, 2).status()))
+    expect statuses.sorted() == [201, 409] and offers(rex) == ["ann open 03-08"]
+  })
+}
+
+// ## The deadline
+
+test "the deadline follows the calendar, but is never earlier than the date first given" {
+  with_offer((rex, _, _) => {
+    set_day("03-07", is_open: true)
+    expect offers(rex) == ["ann open 03-08"]
+    expect staff().delete("/shelter/days/2027-03-07").status() == 204
+
+    go_to("03-09T09:00")
+    set_day("03-08", is_open: false)
+    expect offers(rex) == ["ann open 03-09"]
+  })
+}
+
+test "days before the release don't count, even if it moves after the offer" {
+  with_offer((rex, _, _) => {
+    for date in ["03-02", "03-03"] { set_day(date, is_open: false) }
+
+    expect staff().get(rex).text_at("release_on") == "2027-03-07"
+    expect offers(rex) == ["ann open 03-09"]
+  })
+}
+
+// ## How an offer ends
+
+test "a late adopter may still collect, and nobody else may" {
+  with_offer((rex, ann, bo) => {
+    go_to("03-12T10:00")
+    set_day("03-08", is_open: false)
+    expect offers(rex) == ["ann open 03-09"]
+    expect refusal(hand_over(rex, id_of(bo))) == "409 not_first_in_queue"
+    expect hand_over(rex, id_of(ann)).status() == 200
+    expect offers(rex) == ["ann collected 03-08"]
+    expect refusal(make_offer(rex, id_of(ann), 2)) == "409 adopted"
+  })
+}
+
+test "a medical hold, a new hold length and a new time zone each cancel an offer for good" {
+  with_offer((rex, ann, _) => {
+    go_to("03-06T10:00")
+    hold = place_medical_hold(vet(), rex)
+    expect refusal(make_offer(rex, id_of(ann), 2)) == "409 medical_hold"
+    go_to("03-10T12:00")
+    expect vet().delete(hold).status() == 204
+    expect offers(rex) == ["ann cancelled 03-08"]
+    expect ann.get("{rex}/place").int_at("place") == 1
+
+    expect make_offer(rex, id_of(ann), 2).text_at("collect_by") == "2027-03-12"
+    set_up(3, closed: ["thursday", "sunday"])
+    expect put_time_zone("UTC").status() == 200
+    expect offers(rex)[1] == "ann open 03-13"
+    for hold_days in [4, 3] {
+      set_up(hold_days, closed: ["thursday", "sunday"])
+      expect offers(rex)[1] == "ann cancelled 03-12"
+    }
+
+    expect make_offer(rex, id_of(ann), 2).status() == 201
+    expect put_time_zone("America/Chicago").status() == 200
+    cancelled = offers(rex)
+    expect cancelled == ["ann cancelled 03-08", "ann cancelled 03-12", "ann cancelled 03-13"]
+    expect hand_over(rex, id_of(ann)).status() == 200
+    expect offers(rex) == cancelled
+  })
+}
+
+test "giving up a place ends an offer, and a reclaim cancels one" {
+  with_offer((rex, ann, bo) => {
+    expect ann.delete("{rex}/place").status() == 204
+    expect join(ann, rex) == 2
+    expect offers(rex) == ["ann left_queue 03-08"]
+
+    expect make_offer(rex, id_of(bo), 2).status() == 201
+    expect reclaim(rex).status() == 200
+    expect offers(rex) == ["ann left_queue 03-08", "bo cancelled 03-08"]
+    expect bo.get("{rex}/place").text_at("status") == "reclaimed"
+  })
+}
+
+test "taking an adopter off the queue ends just their own offer, and only if it's open" {
+  is_cancelled = each(false, true)
+  with_offer((rex, ann, bo) => {
+    expect staff().delete("{rex}/queue/{id_of(bo)}").status() == 204
+    expect offers(rex) == ["ann open 03-08"]
+    if is_cancelled { set_up(2, closed: ["sunday"]) }
+    expect staff().delete("{rex}/queue/{id_of(ann)}").status() == 204
+    expect offers(rex)
+      == [if is_cancelled { "ann cancelled 03-08" } else { "ann left_queue 03-08" }]
+  })
+}
