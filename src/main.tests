@@ -669,6 +669,8 @@ fn set_up_customer(name: Str) -> Customer {
   (waiting, adopted, reclaimed) = (new_animal(), new_animal(), new_animal())
   for animal in [waiting, adopted, reclaimed] { expect join(adopter, animal) == 1 }
 
+  expect staff().delete("{waiting}/queue/{id_of(adopter)}").status() == 204
+  expect join(adopter, waiting) == 1
   expect vet().delete(place_medical_hold(staff(), adopted)).status() == 204
   _ = place_medical_hold(vet(), waiting)
   move_clock(day * 2)

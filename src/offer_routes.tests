@@ -45,6 +45,14 @@ fn offers(animal: Str) -> List<Text> {
   })
 }
 
+// It's in the form "waiting 1 03-08", and has to be the same in the adopter's list.
+fn place(adopter: TestClient, animal: Str) -> Text {
+  shown = adopter.get("{animal}/place")
+  expect adopter.get("/me/places").json_at("places.0") == shown.body
+  fields = ["status", "place", "collect_by"].map(name => shown.json_at(name))
+  fields.join(" ").replace("2027-", "").replace(`"`, "")
+}
+
 // ## Making an offer
 
 test "staff make an offer to the first adopter, once the hold is over" {
@@ -92,14 +100,14 @@ test "of two offers at the same time, exactly one is recorded" {
 // ## The deadline
 
 test "the deadline follows the calendar, but is never earlier than the date first given" {
-  with_offer((rex, _, _) => {
+  with_offer((rex, ann, _) => {
     set_day("03-07", is_open: true)
     expect offers(rex) == ["ann open 03-08"]
     expect staff().delete("/shelter/days/2027-03-07").status() == 204
 
     go_to("03-09T09:00")
     set_day("03-08", is_open: false)
-    expect offers(rex) == ["ann open 03-09"]
+    expect offers(rex) == ["ann open 03-09"] and place(ann, rex) == "waiting 1 03-09"
   })
 }
 
@@ -121,7 +129,7 @@ test "a late adopter may still collect, and nobody else may" {
     expect offers(rex) == ["ann open 03-09"]
     expect refusal(hand_over(rex, id_of(bo))) == "409 not_first_in_queue"
     expect hand_over(rex, id_of(ann)).status() == 200
-    expect offers(rex) == ["ann collected 03-08"]
+    expect offers(rex) == ["ann collected 03-08"] and place(ann, rex) == "adopted_by_you null null"
     expect refusal(make_offer(rex, id_of(ann), 2)) == "409 adopted"
   })
 }
@@ -134,7 +142,7 @@ test "a medical hold, a new hold length and a new time zone each cancel an offer
     go_to("03-10T12:00")
     expect vet().delete(hold).status() == 204
     expect offers(rex) == ["ann cancelled 03-08"]
-    expect ann.get("{rex}/place").int_at("place") == 1
+    expect place(ann, rex) == "waiting 1 null"
 
     expect make_offer(rex, id_of(ann), 2).text_at("collect_by") == "2027-03-12"
     set_up(3, closed: ["thursday", "sunday"])
@@ -142,7 +150,7 @@ test "a medical hold, a new hold length and a new time zone each cancel an offer
     expect offers(rex)[1] == "ann open 03-13"
     for hold_days in [4, 3] {
       set_up(hold_days, closed: ["thursday", "sunday"])
-      expect offers(rex)[1] == "ann cancelled 03-12"
+      expect offers(rex)[1] == "ann cancelled 03-12" and place(ann, rex) == "waiting 1 null"
     }
 
     expect make_offer(rex, id_of(ann), 2).status() == 201
@@ -158,12 +166,12 @@ test "giving up a place ends an offer, and a reclaim cancels one" {
   with_offer((rex, ann, bo) => {
     expect ann.delete("{rex}/place").status() == 204
     expect join(ann, rex) == 2
-    expect offers(rex) == ["ann left_queue 03-08"]
+    expect offers(rex) == ["ann left_queue 03-08"] and place(ann, rex) == "waiting 2 null"
 
     expect make_offer(rex, id_of(bo), 2).status() == 201
     expect reclaim(rex).status() == 200
     expect offers(rex) == ["ann left_queue 03-08", "bo cancelled 03-08"]
-    expect bo.get("{rex}/place").text_at("status") == "reclaimed"
+    expect place(bo, rex) == "reclaimed null null"
   })
 }
 
@@ -176,5 +184,19 @@ test "taking an adopter off the queue ends just their own offer, and only if it'
     expect staff().delete("{rex}/queue/{id_of(ann)}").status() == 204
     expect offers(rex)
       == [if is_cancelled { "ann cancelled 03-08" } else { "ann left_queue 03-08" }]
+  })
+}
+
+// ## What an adopter sees
+
+test "a place shows its own deadline, and nobody else's" {
+  with_queue((rex, ann, bo) => {
+    go_to("03-05T10:00")
+    before = bo.get("{rex}/place")
+    expect make_offer(rex, id_of(ann), 2).status() == 201
+    expect place(ann, rex) == "waiting 1 03-08" and place(bo, rex) == "waiting 2 null"
+    expect ann.put("{rex}/place", "").text_at("collect_by") == "2027-03-08"
+    expect bo.get("{rex}/place").body == before.body
+      and bo.put("{rex}/place", "").body == before.body
   })
 }

@@ -1,15 +1,20 @@
 // Proves that what an adopter is told about an animal doesn't depend on who the other adopters are,
-// on an owner's name or on the reason for a medical hold. Nothing calls this code. secrets.tests
-// covers the other routes, and that each handler passes on its real caller.
+// on their offers, on an owner's name or on the reason for a medical hold. Nothing calls this code.
+// secrets.tests covers the other routes, and that each handler passes on its real caller.
 import error
 import time { Date }
 import server/http
 import server/saved_state { Tx }
 import ./animal { Animal }
 import ./animal_routes
+import ./offer { Offer }
 import ./queue_routes
 import ./shelter { Shelter }
 import ./state { State }
+
+spec fn own_offer(animal: Animal, viewer: Str) -> Offer? {
+  if animal.offer?.adopter == viewer { animal.offer } else { none }
+}
 
 // Whether two animals agree in all that this adopter may learn. Whatever it leaves out is hidden,
 // including any field that's added later.
@@ -21,6 +26,7 @@ spec fn look_alike(one: Animal, other: Animal, viewer: Str) -> Bool {
     and one.medical_holds.is_empty() == other.medical_holds.is_empty()
     and one.queue.size == other.queue.size
     and one.queue.find(viewer) == other.queue.find(viewer)
+    and own_offer(one, viewer) == own_offer(other, viewer)
     and match (one.departure?.to, other.departure?.to) {
       (none, none) | (some(:owner(_)), some(:owner(_))) => true
       (some(:adopter(first)), some(:adopter(second))) => (first == viewer) == (second == viewer)
@@ -77,8 +83,8 @@ pub fn replies_keep_secrets(
 // The same goes for an animal's entry in GET /animals and in GET /me/places. A proof can't tell
 // which rows are on a page, so that's only tested.
 pub fn entries_keep_secrets(
-  one: Animal,
-  other: Animal,
+  one: State,
+  other: State,
   id: Str,
   viewer: Str,
   shelter: Shelter,
@@ -86,10 +92,10 @@ pub fn entries_keep_secrets(
 ) -> ProofOnly<Bool> fails nothing {
   claim result
 
-  first_entry = animal_routes.view(id, one, shelter, today)
-  second_entry = animal_routes.view(id, other, shelter, today)
-  first_place = outcome(() => queue_routes.view(id, one, viewer))
-  second_place = outcome(() => queue_routes.view(id, other, viewer))
+  first_entry = outcome(() => animal_routes.view(id, one.animal(id), shelter, today))
+  second_entry = outcome(() => animal_routes.view(id, other.animal(id), shelter, today))
+  first_place = outcome(() => queue_routes.view(one, id, one.animal(id), viewer))
+  second_place = outcome(() => queue_routes.view(other, id, other.animal(id), viewer))
   spec are_same = identical(first_entry, second_entry) and identical(first_place, second_place)
-  proof_only(not look_alike(one, other, viewer) or are_same)
+  proof_only(not look_alike_at(one, other, id, viewer) or are_same)
 }

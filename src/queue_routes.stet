@@ -1,6 +1,7 @@
 // Adopters join an animal's queue and check their place, and staff see who is in it.
 // privacy.stet proves what the `pub` functions give away, so keep logic out of their handlers.
 import json { Json }
+import time { Date }
 import server/http { Request, Response }
 import server/saved_state { Tx }
 import server/verbs { Verbs }
@@ -21,10 +22,10 @@ pub fn add_routes(edit router: http.Router<Text>) {
 
 pub type Standing = waiting | reclaimed | adopted_by_you | adopted_by_another
 
-pub data PlaceView { animal: Text, status: Standing, place: Int? }
+pub data PlaceView { animal: Text, status: Standing, place: Int?, collect_by: Date? }
 PlaceView is Json { writes_null = true }
 
-pub fn view(id: Str, animal: Animal, adopter: Str) -> PlaceView {
+pub fn view(state: State, id: Str, animal: Animal, adopter: Str) -> PlaceView {
   place = animal.place_of(adopter) else fail Refusal.not_in_queue.error()
   status: Standing = match animal.departure?.to {
     none => :waiting
@@ -32,7 +33,12 @@ pub fn view(id: Str, animal: Animal, adopter: Str) -> PlaceView {
     some(:adopter(chosen)) => if chosen == adopter { :adopted_by_you } else { :adopted_by_another }
   }
 
-  PlaceView { animal: id, status, place: if status is :waiting { place } else { none } }
+  PlaceView {
+    animal: id,
+    status,
+    place: if status is :waiting { place } else { none },
+    collect_by: state.collect_by(animal, adopter),
+  }
 }
 
 fn join(adopter: AsAdopter, request: Request, id: Str) -> Response {
@@ -42,7 +48,7 @@ fn join(adopter: AsAdopter, request: Request, id: Str) -> Response {
 pub fn join_queue(edit state: State, tx: Tx, id: Str) -> Response {
   check_role(tx, :adopter)
   joined = state.edit_animal(id, animal => animal.join(tx.user_id))
-  http.json_of(200, view(id, joined, tx.user_id))
+  http.json_of(200, view(state, id, joined, tx.user_id))
 }
 
 fn show_place(adopter: AsAdopter, request: Request, id: Str) -> PlaceView {
@@ -50,7 +56,7 @@ fn show_place(adopter: AsAdopter, request: Request, id: Str) -> PlaceView {
 }
 
 pub fn find_place(state: State, id: Str, adopter: Str) -> PlaceView {
-  view(id, state.animal(id), adopter)
+  view(state, id, state.animal(id), adopter)
 }
 
 fn leave(adopter: AsAdopter, request: Request, id: Str) -> Response {
@@ -70,7 +76,11 @@ PlacePage is Json { writes_null = true }
 fn list_places(adopter: AsAdopter, request: Request, wanted: PageWanted) -> PlacePage {
   database.read(request, state => {
     rows = state.animals.all_with_key(it => it.adopter, adopter.caller.id)
-    page = rows.page(wanted.from, wanted.limit, (id, animal) => view(id, animal, adopter.caller.id))
+    page = rows.page(
+      wanted.from,
+      wanted.limit,
+      (id, animal) => view(state, id, animal, adopter.caller.id),
+    )
     PlacePage { places: page.items, next: page.next }
   })
 }

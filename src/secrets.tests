@@ -4,7 +4,7 @@ import json
 import server/scenarios { Reply, TestClient, anonymous, day, move_clock }
 import server/two_worlds { Worlds }
 import ./main
-import ./scenes { hand_over, id_of, join, new_adopter, new_animal, set_up, staff, vet }
+import ./scenes { hand_over, id_of, join, make_offer, new_adopter, new_animal, set_up, staff, vet }
 
 with scenarios
 
@@ -50,6 +50,20 @@ test "an adopter can't tell who else is waiting, or who adopted an animal" {
     first = staff().get("{rex}/queue").text_at("queue.0.id")
     if is_adopted { expect hand_over(rex, first).status() == 200 }
     _ = ann.delete("{rex}/queue/{id_of(bo)}")
+    pry(edit worlds, ann, rex)
+  })
+}
+
+test "an adopter can't tell that another has an offer, or whether it's overdue" {
+  days_later = each(0, 5)
+  two_worlds.run(with_server, worlds => {
+    set_up(1)
+    (rex, ann, bo) = (new_animal(), new_adopter("ann"), new_adopter("bo"))
+    expect [join(bo, rex), join(ann, rex)] == [1, 2]
+    move_clock(day * 2)
+    id = id_of(bo)
+    _ = worlds.secretly(owner: staff(), outsiders: [ann, anonymous()], () => make_offer(rex, id, 2))
+    move_clock(day * days_later)
     pry(edit worlds, ann, rex)
   })
 }

@@ -1,5 +1,6 @@
 // The stored data, and the rules that every change to it has to pass.
 import error
+import time { Date }
 import server/saved_state { Tx }
 import server/store
 import ./access { Role }
@@ -45,6 +46,11 @@ pub fn State.find_shelter(self) -> Shelter? { @shelters.get(shelter_key) }
 // This doesn't copy the shelter, whose calendar may be large.
 pub fn State.settings_changes(self) -> Int {
   @shelters.read(shelter_key, shelter => shelter.settings_changes()) else 0
+}
+
+// The deadline of this adopter's open offer, if they have one.
+pub fn State.collect_by(self, animal: Animal, adopter: Str) -> Date? {
+  try @shelters.read(shelter_key, shelter => animal.collect_by(adopter, shelter))
 }
 
 const max_dates = 10_000
