@@ -2,7 +2,7 @@
 import time { Date }
 import server/store
 import ./hold
-import ./offer { EndedOffer, Ending, last_day, Offer, OfferDays }
+import ./offer { EndedOffer, Ending, is_overdue, last_day, Offer, OfferDays }
 import ./refusal { Refusal }
 import ./shelter { HoldDays, Shelter }
 
@@ -26,6 +26,7 @@ pub type Animal {
   // record, so ask `open_offer` whether it's open.
   pub readonly offer: Offer? = none,
   pub readonly ended_offers: List<EndedOffer> = [],  // the oldest first
+  pub readonly no_shows: List<Text> = [],  // the adopters who haven't joined again since one
 }
   // Nobody has two places.
   // allow(slow-guard): a queue has at most max_queue adopters
@@ -40,6 +41,10 @@ pub type Animal {
   claim if @offer is some(offer) {
     @queue.first() == offer.adopter and @medical_holds.is_empty() and @departure is none
   }
+
+  // A no-show has no place.
+  // allow(slow-guard): each of at most max_offers offers makes at most one no-show
+  claim every adopter in @no_shows { not @queue.has(adopter) }
 
   // Once it has left, nothing about it changes.
   claim every method {
@@ -127,11 +132,17 @@ pub fn Animal.place_of(self, adopter: Str) -> Int? {
 pub fn Animal.join(edit self, adopter: Str) {
   claim if old @departure is none and (old @queue).size < 1_000 { succeeds }
   claim if succeeds { @queue.has(adopter) }
-  claim self == old self or self == Animal { ..old self, queue: old @queue + [adopter] }
+  claim self == old self
+    or self == Animal {
+      ..old self,
+      queue: old @queue + [adopter],
+      no_shows: (old @no_shows).filter(other => other != adopter),
+    }
 
   @check_in_care()
   if @queue.has(adopter) { return }
   if @queue.size >= max_queue { fail Refusal.queue_full }
+  @no_shows.retain(other => other != adopter)
   @queue.push(adopter)
 }
 
@@ -189,6 +200,16 @@ pub fn Animal.make_offer(
     first_collect_by: last_day(shelter.calendar, today, @release_day(shelter), days),
     settings_changes: shelter.settings_changes(),
   }
+}
+
+pub fn Animal.record_no_show(edit self, adopter: Str, shelter: Shelter, today: Date) {
+  @check_in_care()
+  collect_by = @collect_by(adopter, shelter) else fail Refusal.no_offer
+  if not is_overdue(collect_by, today) { fail Refusal.not_overdue }
+
+  @record_ending(:no_show(collect_by))
+  _ = @queue.remove(0)
+  @no_shows.push(adopter)
 }
 
 // An offer that new settings have already cancelled stays cancelled.

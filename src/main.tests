@@ -7,8 +7,8 @@ import server/scenarios {
   start, start_command, wait,
 }
 import ./scenes {
-  hand_over, id_of, join, make_offer, new_adopter, new_animal, place_medical_hold, put_settings,
-  put_time_zone, reclaim, refusal, set_clock, set_up, staff, vet,
+  hand_over, id_of, join, make_offer, new_adopter, new_animal, no_show, place_medical_hold,
+  put_settings, put_time_zone, reclaim, refusal, set_clock, set_up, staff, vet,
 }
 
 with scenarios
@@ -610,6 +610,7 @@ const permissions: List<(Text, Text)> = [
   ("DELETE /animals/x/queue/x", "staff"),
   ("POST /animals/x/offers", "staff"),
   ("GET /animals/x/offers", "staff"),
+  ("POST /animals/x/no-show", "staff"),
   ("POST /animals/x/medical-holds", "staff vet"),
   ("GET /animals/x/medical-holds", "staff vet"),
   ("DELETE /animals/x/medical-holds/x", "vet"),
@@ -667,17 +668,20 @@ fn set_up_customer(name: Str) -> Customer {
   adopter = new_adopter(name)
   set_up(1)
   (waiting, adopted, reclaimed) = (new_animal(), new_animal(), new_animal())
-  for animal in [waiting, adopted, reclaimed] { expect join(adopter, animal) == 1 }
+  (missed, overdue) = (new_animal(), new_animal())
+  for animal in [waiting, adopted, reclaimed, missed, overdue] { expect join(adopter, animal) == 1 }
 
   expect staff().delete("{waiting}/queue/{id_of(adopter)}").status() == 204
   expect join(adopter, waiting) == 1
   expect vet().delete(place_medical_hold(staff(), adopted)).status() == 204
   _ = place_medical_hold(vet(), waiting)
   move_clock(day * 2)
-  for animal in [adopted, reclaimed] {
+  for animal in [adopted, reclaimed, missed, overdue] {
     expect make_offer(animal, id_of(adopter), 1).status() == 201
   }
 
+  move_clock(day * 2)
+  expect no_show(missed, id_of(adopter)).status() == 200
   expect hand_over(adopted, id_of(adopter)).status() == 200
   expect reclaim(reclaimed).status() == 200
   expect put_time_zone("UTC").status() == 200
@@ -690,6 +694,7 @@ fn set_up_customer(name: Str) -> Customer {
       "POST /animals",
       "/animals/:id/queue/*",
       "/animals/:id/offers",
+      "/animals/:id/no-show",
       "/animals/:id/medical-holds/*",
       "/animals/:id/reclaim",
       "/animals/:id/handover",

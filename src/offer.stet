@@ -14,7 +14,7 @@ pub data Offer {
   settings_changes: Int,  // the shelter's count when the offer was made
 }
 
-pub type Ending = collected | left_queue | cancelled
+pub type Ending = collected | no_show(missed: Date) | left_queue | cancelled
 pub data EndedOffer { offer: Offer, ending: Ending }
 
 // The last of the adopter's days. Those are open, after the offer, and not before the release.
@@ -30,3 +30,5 @@ fn day_before(release_day: Date) -> Date {
 pub fn Offer.collect_by(self, calendar: Calendar, release_on: Date) -> Date {
   max(@first_collect_by, last_day(calendar, @offered_on, release_on, @days))
 }
+
+pub fn is_overdue(collect_by: Date, today: Date) -> Bool { today > collect_by }

@@ -1,4 +1,4 @@
-// Staff give the first adopter a deadline to collect an animal.
+// Staff give the first adopter a deadline to collect an animal, and record it if they miss that.
 import json { Json }
 import time { Date }
 import server/http { Created, Reply, Request, Response }
@@ -13,9 +13,10 @@ import ./state { database, State }
 pub fn add_routes(edit router: http.Router<Text>) {
   router.write("POST /animals/:id/offers", make)
   router.read("GET /animals/:id/offers", list)
+  router.write("POST /animals/:id/no-show", record_no_show)
 }
 
-type Outcome = open | collected | left_queue | cancelled
+type Outcome = open | collected | no_show | left_queue | cancelled
 
 data OfferView is Json {
   adopter: AdopterView,
@@ -41,6 +42,7 @@ fn ended_view(state: State, ended: EndedOffer) -> OfferView {
   first_given = ended.offer.first_collect_by
   match ended.ending {
     :collected => view(state, ended.offer, :collected, first_given)
+    :no_show(missed) => view(state, ended.offer, :no_show, missed)
     :left_queue => view(state, ended.offer, :left_queue, first_given)
     :cancelled => view(state, ended.offer, :cancelled, first_given)
   }
@@ -79,5 +81,20 @@ fn list(_: AsStaff, request: Request, id: Str) -> OfferList {
     }
 
     OfferList { offers }
+  })
+}
+
+data NoShow is Json { adopter: Text }
+
+fn record_no_show(staff: AsStaff, request: Request, id: Str, body: NoShow) -> Response {
+  database.write(request, staff.caller, (state, tx) => {
+    check_role(tx, :staff)
+    shelter = state.shelter()
+    passed_on = state.edit_animal(id, animal => {
+      animal.record_no_show(body.adopter, shelter, shelter.today(tx.now))
+    })
+
+    ended = passed_on.ended_offers.last() else panic("an offer has just ended")
+    http.json_of(200, ended_view(state, ended))
   })
 }

@@ -1,10 +1,10 @@
 // Offers, on the real server. Times are in UTC, and dates in 2027.
 import tasks
-import server/scenarios { Reply, TestClient }
+import server/scenarios { TestClient, kill, start }
 import ./main
 import ./scenes {
-  hand_over, id_of, join, make_offer, new_adopter, new_animal, place_medical_hold, put_time_zone,
-  reclaim, refusal, set_clock, set_up, staff, vet,
+  hand_over, id_of, join, make_offer, new_adopter, new_animal, no_show, place_medical_hold,
+  put_time_zone, reclaim, refusal, set_clock, set_up, staff, vet,
 }
 
 with scenarios
@@ -85,6 +85,7 @@ test "an offer without a shelter or an animal is refused as a handover is" {
     expect staff().delete("/animals/x/queue/ann").status() == 404
     set_up(3)
     expect make_offer("/animals/x", "ann", 1).status() == 404
+    expect no_show("/animals/x", "ann").status() == 404
   })
 }
 
@@ -108,6 +109,12 @@ test "the deadline follows the calendar, but is never earlier than the date firs
     go_to("03-09T09:00")
     set_day("03-08", is_open: false)
     expect offers(rex) == ["ann open 03-09"] and place(ann, rex) == "waiting 1 03-09"
+    expect refusal(no_show(rex, id_of(ann))) == "409 not_overdue"
+
+    go_to("03-10T09:00")
+    expect no_show(rex, id_of(ann)).text_at("collect_by") == "2027-03-09"
+    set_day("03-06", is_open: false)
+    expect offers(rex) == ["ann no_show 03-09"]
   })
 }
 
@@ -131,6 +138,7 @@ test "a late adopter may still collect, and nobody else may" {
     expect hand_over(rex, id_of(ann)).status() == 200
     expect offers(rex) == ["ann collected 03-08"] and place(ann, rex) == "adopted_by_you null null"
     expect refusal(make_offer(rex, id_of(ann), 2)) == "409 adopted"
+    expect refusal(no_show(rex, id_of(ann))) == "409 adopted"
   })
 }
 
@@ -143,6 +151,7 @@ test "a medical hold, a new hold length and a new time zone each cancel an offer
     expect vet().delete(hold).status() == 204
     expect offers(rex) == ["ann cancelled 03-08"]
     expect place(ann, rex) == "waiting 1 null"
+    expect refusal(no_show(rex, id_of(ann))) == "409 no_offer"
 
     expect make_offer(rex, id_of(ann), 2).text_at("collect_by") == "2027-03-12"
     set_up(3, closed: ["thursday", "sunday"])
@@ -198,5 +207,81 @@ test "a place shows its own deadline, and nobody else's" {
     expect ann.put("{rex}/place", "").text_at("collect_by") == "2027-03-08"
     expect bo.get("{rex}/place").body == before.body
       and bo.put("{rex}/place", "").body == before.body
+  })
+}
+
+// ## No-shows
+
+test "a no-show takes an overdue adopter off the queue, and stays on record" {
+  with_offer((rex, ann, bo) => {
+    go_to("03-08T23:59")
+    expect refusal(no_show(rex, id_of(ann))) == "409 not_overdue"
+    go_to("03-09T00:00")
+    expect refusal(no_show(rex, id_of(bo))) == "409 no_offer"
+    missed = no_show(rex, id_of(ann))
+    expect missed.status() == 200 and missed.body == staff().get("{rex}/offers").json_at("offers.0")
+    expect refusal(no_show(rex, id_of(ann))) == "409 no_offer"
+    expect place(ann, rex) == "no_show null null" and place(bo, rex) == "waiting 1 null"
+
+    expect join(ann, rex) == 2 and place(ann, rex) == "waiting 2 null"
+    expect make_offer(rex, id_of(bo), 1).text_at("collect_by") == "2027-03-10"
+    expect hand_over(rex, id_of(bo)).status() == 200
+    expect offers(rex) == ["ann no_show 03-08", "bo collected 03-10"]
+
+    kill()
+    start([])
+    expect put_time_zone("America/Chicago").status() == 200
+    expect offers(rex) == ["ann no_show 03-08", "bo collected 03-10"]
+    expect place(ann, rex) == "adopted_by_another null null"
+  })
+}
+
+test "a place shows a no-show even after the animal has left" {
+  is_adopted = each(false, true)
+  with_offer((rex, ann, bo) => {
+    go_to("03-09T10:00")
+    expect no_show(rex, id_of(ann)).status() == 200
+    expect refusal(ann.delete("{rex}/place")) == "404 not_in_queue"
+    expect (if is_adopted { hand_over(rex, id_of(bo)) } else { reclaim(rex) }).status() == 200
+
+    left = if is_adopted { "409 adopted" } else { "409 reclaimed" }
+    expect refusal(no_show(rex, id_of(bo))) == left and refusal(ann.put("{rex}/place", "")) == left
+    expect place(ann, rex) == "no_show null null"
+  })
+}
+
+test "a no-show doesn't come back when the adopter joins again and then leaves" {
+  with_offer((rex, ann, _) => {
+    go_to("03-09T10:00")
+    expect no_show(rex, id_of(ann)).status() == 200
+    expect join(ann, rex) == 2 and ann.delete("{rex}/place").status() == 204
+    expect refusal(ann.get("{rex}/place")) == "404 not_in_queue"
+    expect ann.get("/me/places").int_at("places.size") == 0
+  })
+}
+
+test "an offer is made and runs out by the shelter's date, even after the clocks change" {
+  with_queue((rex, ann, _) => {
+    expect put_time_zone("America/Chicago").status() == 200
+    go_to("03-13T05:59")  // It's still Friday there. The clocks go forward on Sunday.
+    expect make_offer(rex, id_of(ann), 2).text_at("offered_on") == "2027-03-12"
+    go_to("03-16T04:59")
+    expect refusal(no_show(rex, id_of(ann))) == "409 not_overdue"
+    go_to("03-16T05:00")
+    expect no_show(rex, id_of(ann)).text_at("collect_by") == "2027-03-15"
+  })
+}
+
+test "of a no-show and a late handover at the same time, exactly one is recorded" {
+  with_offer((rex, ann, _) => {
+    go_to("03-09T10:00")
+    id = id_of(ann)
+    statuses = simulate(only: [], () => tasks.map_index(2, i => {
+      (if i == 0 { no_show(rex, id) } else { hand_over(rex, id) }).status()
+    }))
+
+    expect statuses.sorted() == [200, 409]
+    expect offers(rex)
+      == [if statuses[0] == 200 { "ann no_show 03-08" } else { "ann collected 03-08" }]
   })
 }

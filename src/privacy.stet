@@ -26,6 +26,7 @@ spec fn look_alike(one: Animal, other: Animal, viewer: Str) -> Bool {
     and one.medical_holds.is_empty() == other.medical_holds.is_empty()
     and one.queue.size == other.queue.size
     and one.queue.find(viewer) == other.queue.find(viewer)
+    and one.no_shows.has(viewer) == other.no_shows.has(viewer)
     and own_offer(one, viewer) == own_offer(other, viewer)
     and match (one.departure?.to, other.departure?.to) {
       (none, none) | (some(:owner(_)), some(:owner(_))) => true

@@ -20,12 +20,16 @@ pub fn add_routes(edit router: http.Router<Text>) {
   router.write("DELETE /animals/:id/queue/:adopter", remove_adopter)
 }
 
-pub type Standing = waiting | reclaimed | adopted_by_you | adopted_by_another
+pub type Standing = waiting | reclaimed | adopted_by_you | adopted_by_another | no_show
 
 pub data PlaceView { animal: Text, status: Standing, place: Int?, collect_by: Date? }
 PlaceView is Json { writes_null = true }
 
 pub fn view(state: State, id: Str, animal: Animal, adopter: Str) -> PlaceView {
+  if animal.no_shows.has(adopter) {
+    return PlaceView { animal: id, status: :no_show, place: none, collect_by: none }
+  }
+
   place = animal.place_of(adopter) else fail Refusal.not_in_queue.error()
   status: Standing = match animal.departure?.to {
     none => :waiting

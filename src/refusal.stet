@@ -13,6 +13,8 @@ pub type Refusal =
   | too_many_medical_holds
   | already_offered
   | too_many_offers
+  | no_offer
+  | not_overdue
 
 pub fn Refusal.error(self) -> error.Error {
   match self {
@@ -27,5 +29,7 @@ pub fn Refusal.error(self) -> error.Error {
     :too_many_medical_holds => error.conflict("This animal has too many holds.", code: "{self}")
     :already_offered => error.conflict("This animal has an open offer.", code: "{self}")
     :too_many_offers => error.conflict("This animal has had too many offers.", code: "{self}")
+    :no_offer => error.conflict("The adopter has no open offer for this animal.", code: "{self}")
+    :not_overdue => error.conflict("The adopter still has time to collect.", code: "{self}")
   }
 }

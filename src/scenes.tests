@@ -67,6 +67,10 @@ pub fn make_offer(animal: Str, adopter_id: Str, days: Int) -> Reply {
   staff().post("{animal}/offers", offer.finish())
 }
 
+pub fn no_show(animal: Str, adopter_id: Str) -> Reply {
+  staff().post("{animal}/no-show", json.object().put("adopter", adopter_id).finish())
+}
+
 // Returns the new hold's path.
 pub fn place_medical_hold(by: TestClient, animal: Str) -> Text {
   id = by.post("{animal}/medical-holds", `{"reason":"kennel cough"}`).text_at("id")

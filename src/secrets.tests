@@ -4,7 +4,9 @@ import json
 import server/scenarios { Reply, TestClient, anonymous, day, move_clock }
 import server/two_worlds { Worlds }
 import ./main
-import ./scenes { hand_over, id_of, join, make_offer, new_adopter, new_animal, set_up, staff, vet }
+import ./scenes {
+  hand_over, id_of, join, make_offer, new_adopter, new_animal, no_show, set_up, staff, vet,
+}
 
 with scenarios
 
@@ -21,6 +23,7 @@ fn pry(edit worlds: Worlds, ann: TestClient, animal: Str) {
   worlds.also_get(["/animals?status=reclaimed", "/animals?status=adopted", "/animals?limit=1"])
   _ = [
     post_text(ann, "{animal}/handover", "adopter", id_of(ann)),
+    post_text(ann, "{animal}/no-show", "adopter", id_of(ann)),
     post_text(ann, "{animal}/reclaim", "owner", "Olga"),
     post_text(ann, "{animal}/medical-holds", "reason", "fleas"),
     ann.post("{animal}/offers", json.object().put("adopter", id_of(ann)).put("days", 1).finish()),
@@ -64,6 +67,27 @@ test "an adopter can't tell that another has an offer, or whether it's overdue" 
     id = id_of(bo)
     _ = worlds.secretly(owner: staff(), outsiders: [ann, anonymous()], () => make_offer(rex, id, 2))
     move_clock(day * days_later)
+    pry(edit worlds, ann, rex)
+  })
+}
+
+test "an adopter can't tell another's no-show from their being taken off the queue" {
+  two_worlds.run(with_server, worlds => {
+    set_up(1)
+    (rex, ann, bo) = (new_animal(), new_adopter("ann"), new_adopter("bo"))
+    expect [join(bo, rex), join(ann, rex)] == [1, 2]
+    move_clock(day * 2)
+    id = id_of(bo)
+    expect make_offer(rex, id, 1).status() == 201
+    move_clock(day * 2)
+    _ = worlds.secretly_either(
+      owner: staff(),
+      outsiders: [ann, anonymous()],
+      () => no_show(rex, id),
+      () => staff().delete("{rex}/queue/{id}"),
+    )
+
+    expect ann.get("{rex}/place").int_at("place") == 1
     pry(edit worlds, ann, rex)
   })
 }

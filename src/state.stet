@@ -25,6 +25,7 @@ pub AnimalIndexes is store.Indexes<Text, Animal> {
 
     @status.add(animal.status().name)
     for adopter in animal.queue { @adopter.add(adopter) }
+    for adopter in animal.no_shows { @adopter.add(adopter) }
   }
 }
 
