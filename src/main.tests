@@ -611,6 +611,7 @@ const permissions: List<(Text, Text)> = [
   ("POST /animals/x/offers", "staff"),
   ("GET /animals/x/offers", "staff"),
   ("POST /animals/x/no-show", "staff"),
+  ("GET /pickups", "staff"),
   ("POST /animals/x/medical-holds", "staff vet"),
   ("GET /animals/x/medical-holds", "staff vet"),
   ("DELETE /animals/x/medical-holds/x", "vet"),
@@ -695,6 +696,7 @@ fn set_up_customer(name: Str) -> Customer {
       "/animals/:id/queue/*",
       "/animals/:id/offers",
       "/animals/:id/no-show",
+      "/pickups",
       "/animals/:id/medical-holds/*",
       "/animals/:id/reclaim",
       "/animals/:id/handover",

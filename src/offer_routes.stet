@@ -1,12 +1,13 @@
 // Staff give the first adopter a deadline to collect an animal, and record it if they miss that.
 import json { Json }
+import system
 import time { Date }
 import server/http { Created, Reply, Request, Response }
 import server/verbs { Verbs }
 import ./access { AsStaff, check_role }
-import ./adopter_routes { AdopterView }
-import ./animal { Animal }
-import ./offer { EndedOffer, Offer, OfferDays }
+import ./adopter_routes { AdopterView, PageWanted }
+import ./animal { Animal, Status }
+import ./offer { EndedOffer, is_overdue, Offer, OfferDays }
 import ./shelter { Shelter }
 import ./state { database, State }
 
@@ -14,6 +15,7 @@ pub fn add_routes(edit router: http.Router<Text>) {
   router.write("POST /animals/:id/offers", make)
   router.read("GET /animals/:id/offers", list)
   router.write("POST /animals/:id/no-show", record_no_show)
+  router.read("GET /pickups", list_pickups)
 }
 
 type Outcome = open | collected | no_show | left_queue | cancelled
@@ -96,5 +98,46 @@ fn record_no_show(staff: AsStaff, request: Request, id: Str, body: NoShow) -> Re
 
     ended = passed_on.ended_offers.last() else panic("an offer has just ended")
     http.json_of(200, ended_view(state, ended))
+  })
+}
+
+// ## The desk's list
+
+type Step = to_offer | offered | overdue
+
+data Pickup { animal: Text, description: Text, adopter: AdopterView, step: Step, collect_by: Date? }
+Pickup is Json { writes_null = true }
+
+fn pickup(state: State, id: Str, animal: Animal, shelter: Shelter, today: Date) -> Pickup? {
+  first = try animal.queue.first()
+  if not animal.is_adoptable(shelter, today) { return none }
+  collect_by = animal.collect_by(first, shelter)
+  step: Step = match collect_by {
+    none => :to_offer
+    some(date) => if is_overdue(date, today) { :overdue } else { :offered }
+  }
+
+  adopter = adopter_routes.view(state, first)
+  Pickup { animal: id, description: animal.description, adopter, step, collect_by }
+}
+
+data PickupPage { pickups: List<Pickup>, next: Text? }
+PickupPage is Json { writes_null = true }
+
+fn list_pickups(_: AsStaff, request: Request, wanted: PageWanted) -> PickupPage {
+  now = Clock.now()
+  database.read(request, state => {
+    shelter = state.find_shelter() else return PickupPage { pickups: [], next: none }
+    today = shelter.today(now)
+    page = state.animals
+      .all_with_key(it => it.status, Status.in_care.name)
+      .page(
+        wanted.from,
+        wanted.limit,
+        (id, animal) => pickup(state, id, animal, shelter, today),
+        max_bytes: system.no_limit,  // or long descriptions would end a page before it's full
+      )
+
+    PickupPage { pickups: page.items, next: page.next }
   })
 }

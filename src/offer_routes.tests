@@ -1,4 +1,5 @@
 // Offers, on the real server. Times are in UTC, and dates in 2027.
+import json
 import tasks
 import server/scenarios { TestClient, kill, start }
 import ./main
@@ -35,22 +36,25 @@ fn set_day(date: Str, is_open: Bool) {
   expect staff().put("/shelter/days/2027-{date}", "\{\"open\":{is_open}}").status() == 204
 }
 
+// Some fields of a reply, without quotes or years.
+fn summary(reply: scenarios.Reply, prefix: Str, fields: [Str]) -> Text {
+  values = fields.map(field => reply.json_at("{prefix}{field}"))
+  values.join(" ").replace("2027-", "").replace(`"`, "")
+}
+
 // Each is in the form "ann open 03-08".
 fn offers(animal: Str) -> List<Text> {
   shown = staff().get("{animal}/offers")
-  List.filled_by(shown.int_at("offers.size"), at => {
-    fields =
-      ["adopter.name", "outcome", "collect_by"].map(name => shown.text_at("offers.{at}.{name}"))
-    fields.join(" ").replace("2027-", "")
-  })
+  List.filled_by(shown.int_at("offers.size"), at => summary(shown, "offers.{at}.", [
+    "adopter.name", "outcome", "collect_by",
+  ]))
 }
 
 // It's in the form "waiting 1 03-08", and has to be the same in the adopter's list.
 fn place(adopter: TestClient, animal: Str) -> Text {
   shown = adopter.get("{animal}/place")
   expect adopter.get("/me/places").json_at("places.0") == shown.body
-  fields = ["status", "place", "collect_by"].map(name => shown.json_at(name))
-  fields.join(" ").replace("2027-", "").replace(`"`, "")
+  summary(shown, "", ["status", "place", "collect_by"])
 }
 
 // ## Making an offer
@@ -81,7 +85,7 @@ test "staff make an offer to the first adopter, once the hold is over" {
 test "an offer without a shelter or an animal is refused as a handover is" {
   scenarios.run(main.main, settings: scenes.server_settings(), () => {
     expect refusal(make_offer("/animals/x", "ann", 1)) == "409 not_set_up"
-    expect staff().get("/animals/x/offers").status() == 404
+    expect staff().get("/animals/x/offers").status() == 404 and pickups().is_empty()
     expect staff().delete("/animals/x/queue/ann").status() == 404
     set_up(3)
     expect make_offer("/animals/x", "ann", 1).status() == 404
@@ -283,5 +287,89 @@ test "of a no-show and a late handover at the same time, exactly one is recorded
     expect statuses.sorted() == [200, 409]
     expect offers(rex)
       == [if statuses[0] == 200 { "ann no_show 03-08" } else { "ann collected 03-08" }]
+  })
+}
+
+// ## The desk's list
+
+// Each is in the form "ann offered 03-08".
+fn pickups() -> List<Text> {
+  shown = staff().get("/pickups")
+  List.filled_by(shown.int_at("pickups.size"), at => summary(shown, "pickups.{at}.", [
+    "adopter.name", "step", "collect_by",
+  ]))
+}
+
+test "the desk sees who is next for an animal, and what to do about it" {
+  with_queue((rex, ann, _) => {
+    go_to("03-04T23:59")
+    expect pickups().is_empty()
+    go_to("03-05T10:00")
+    expect pickups() == ["ann to_offer null"]
+    shown = staff().get("/pickups")
+    expect listed(shown) == [rex] and shown.text_at("pickups.0.description") == "a dog"
+    expect shown.json_at("pickups.0.adopter") == staff().get("{rex}/queue").json_at("queue.0")
+
+    expect make_offer(rex, id_of(ann), 2).status() == 201
+    go_to("03-08T23:59")
+    expect pickups() == ["ann offered 03-08"]
+    go_to("03-09T00:00")
+    expect pickups() == ["ann overdue 03-08"]
+    expect no_show(rex, id_of(ann)).status() == 200
+    expect pickups() == ["bo to_offer null"]
+    expect reclaim(rex).status() == 200
+    expect pickups().is_empty()
+  })
+}
+
+test "an animal whose hold is lengthened leaves the list, and comes back with its offer" {
+  with_offer((_, _, _) => {
+    for date in ["03-02", "03-03"] { set_day(date, is_open: false) }
+
+    go_to("03-06T10:00")
+    expect pickups().is_empty()
+    go_to("03-07T10:00")
+    expect pickups() == ["ann offered 03-09"]
+    set_up(2, closed: ["sunday"])
+    expect pickups() == ["ann to_offer null"]
+  })
+}
+
+// The paths of a page's animals.
+fn listed(page: scenarios.Reply) -> List<Text> {
+  List.filled_by(
+    page.int_at("pickups.size"),
+    at => "/animals/{page.text_at("pickups.{at}.animal")}",
+  )
+}
+
+test "a page of pickups is full, however many animals it passes over" {
+  with_queue((rex, _, bo) => {
+    more = List.filled_by(4, _ => new_animal())
+    for animal in more[1..] { expect join(bo, animal) == 1 }
+
+    _ = (place_medical_hold(vet(), more[2]), new_animal())
+    go_to("03-05T10:00")
+    first = staff().get("/pickups?limit=2")
+    second = staff().get("/pickups?limit=2&from={first.text_at("next")}")
+    expect listed(first) == [rex, more[1]] and listed(second) == [more[3]]
+    expect second.json_at("next") == "null"
+    expect staff().get("/pickups?limit=3").json_at("next") == "null"
+    for limit in [0, 201] { expect staff().get("/pickups?limit={limit}").status() == 400 }
+  })
+}
+
+test "a page of pickups is full, even with the longest descriptions" {
+  run_as_written()
+  with_queue((_, ann, _) => {
+    arrival = json.object().put("description", "🐕".repeat(2_000)).finish()
+    for _ in 0..200 {
+      expect join(ann, "/animals/{staff().post("/animals", arrival).text_at("id")}") == 1
+    }
+
+    go_to("03-05T10:00")
+    first = staff().get("/pickups?limit=200")
+    expect first.int_at("pickups.size") == 200
+    expect staff().get("/pickups?from={first.text_at("next")}").int_at("pickups.size") == 1
   })
 }
