@@ -569,12 +569,16 @@ test "whatever fails, an arrival that's sent again under its key is recorded onc
 // to 3. Tom was reclaimed during a medical hold.
 const old_data = embed "../test/old_data/"
 
-test "data from before zone changes were counted opens as it was" {
-  paths = old_data.map(((name, _)) => "data/{name}")
+fn with_data(data: [(Str, [u8])], scene: fn()) {
+  paths = data.map(((name, _)) => "data/{name}")
   var files = List<(Str, [u8])>()
-  for at, (_, bytes) in old_data { files.push((paths[at], bytes)) }
+  for at, (_, bytes) in data { files.push((paths[at], bytes)) }
 
-  scenarios.run(main, settings: scenes.server_settings(), files: files, () => {
+  scenarios.run(main, settings: scenes.server_settings(), files: files, scene)
+}
+
+test "data from before zone changes were counted opens as it was" {
+  with_data(old_data, () => {
     in_care = staff().get("/animals")
     animals = [0, 1].map(at => "/animals/{in_care.text_at("animals.{at}.id")}")
     expect animals.map(animal => release_on(animal)) == ["2027-01-10", "2027-01-13"]
@@ -583,6 +587,25 @@ test "data from before zone changes were counted opens as it was" {
 
     tom = staff().get("/animals?status=reclaimed").text_at("animals.0.id")
     expect staff().get("/animals/{tom}/departure").json_at("on_medical_hold") == "true"
+  })
+}
+
+// The release before offers saved this on 2026-12-07, with a hold of 3 days, Sundays closed and one
+// change of zone, to UTC. Then 40 animals arrived, and Ann and Bo joined the first one's queue.
+const data_before_offers = embed "../test/data_before_offers/"
+
+test "data from before offers opens with none, and takes one" {
+  with_data(data_before_offers, () => {
+    pickups = staff().get("/pickups")
+    expect pickups.int_at("pickups.size") == 1 and pickups.text_at("pickups.0.step") == "to_offer"
+    rex = "/animals/{pickups.text_at("pickups.0.animal")}"
+    ann = pickups.text_at("pickups.0.adopter.id")
+    expect release_on(rex) == "2026-12-11" and staff().get("{rex}/offers").json_at("offers") == "[]"
+
+    expect make_offer(rex, ann, 2).text_at("collect_by") == "2027-03-03"
+    kill()
+    start([])
+    expect staff().get("{rex}/offers").text_at("offers.0.outcome") == "open"
   })
 }
 
