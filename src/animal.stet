@@ -2,7 +2,7 @@
 import time { Date }
 import server/store
 import ./hold
-import ./offer { EndedOffer, Ending, is_overdue, last_day, Offer, OfferDays }
+import ./offer { Ending, is_overdue, last_day, Offer, OfferDays }
 import ./refusal { Refusal }
 import ./shelter { HoldDays, Shelter }
 
@@ -22,10 +22,7 @@ pub type Animal {
   pub readonly queue: List<Text> = [],                 // adopters' ids, the earliest first
   pub readonly medical_holds: List<MedicalHold> = [],  // those that haven't been lifted
   pub readonly departure: Departure? = none,
-  // The latest offer, until its end is recorded. New settings cancel it without touching this
-  // record, so ask `open_offer` whether it's open.
-  pub readonly offer: Offer? = none,
-  pub readonly ended_offers: List<EndedOffer> = [],  // the oldest first
+  pub readonly offers: List<Offer> = [],   // the oldest first
   pub readonly no_shows: List<Text> = [],  // the adopters who haven't joined again since one
 }
   // Nobody has two places.
@@ -37,8 +34,12 @@ pub type Animal {
     @queue.first() == adopter and @medical_holds.is_empty()
   }
 
+  // Only the latest offer can be open.
+  // allow(slow-guard): an animal has at most max_offers offers
+  claim every at in 1..@offers.size { @offers[at - 1].ending is not none }
+
   // An offer doesn't outlast the adopter's turn, a medical hold or the animal's stay.
-  claim if @offer is some(offer) {
+  claim if @offers.last() is some(offer) and offer.ending is none {
     @queue.first() == offer.adopter and @medical_holds.is_empty() and @departure is none
   }
 
@@ -157,7 +158,7 @@ pub fn Animal.leave(edit self, adopter: Str, settings_changes: Int) {
 
   @check_in_care()
   at = @queue.find(adopter) else fail Refusal.not_in_queue
-  if at == 0 { @end_offer(:left_queue, settings_changes) }
+  if at == 0 { end_offer(edit @offers, :left_queue, settings_changes) }
   _ = @queue.remove(at)
 }
 
@@ -165,15 +166,14 @@ pub fn Animal.leave(edit self, adopter: Str, settings_changes: Int) {
 
 const max_offers = 100
 
-// `settings_changes` is the shelter's count of those.
-fn Animal.open_offer(self, settings_changes: Int) -> read Offer? {
-  offer = try @offer
-  if offer.settings_changes == settings_changes { offer } else { none }
+fn Animal.open_offer(self, shelter: Shelter) -> read Offer? {
+  offer = try @offers.last()
+  if offer.is_open(shelter.settings_changes()) { offer } else { none }
 }
 
 // This is none unless the adopter has the open offer.
 pub fn Animal.collect_by(self, adopter: Str, shelter: Shelter) -> Date? {
-  offer = try @open_offer(shelter.settings_changes())
+  offer = try @open_offer(shelter)
   if offer.adopter != adopter { return none }
   offer.collect_by(shelter.calendar, @release_day(shelter))
 }
@@ -187,12 +187,10 @@ pub fn Animal.make_offer(
   offered_by: Str,
 ) {
   @check_turn(adopter, shelter, today)
-  if @open_offer(shelter.settings_changes()) is not none { fail Refusal.already_offered }
-  made = @ended_offers.size + if @offer is none { 0 } else { 1 }
-  if made >= max_offers { fail Refusal.too_many_offers }
+  if @open_offer(shelter) is not none { fail Refusal.already_offered }
+  if @offers.size >= max_offers { fail Refusal.too_many_offers }
 
-  @cancel_offer()
-  @offer = Offer {
+  offer = Offer {
     adopter,
     days,
     offered_on: today,
@@ -200,6 +198,9 @@ pub fn Animal.make_offer(
     first_collect_by: last_day(shelter.calendar, today, @release_day(shelter), days),
     settings_changes: shelter.settings_changes(),
   }
+
+  record_ending(edit @offers, :cancelled)
+  @offers.push(offer)
 }
 
 pub fn Animal.record_no_show(edit self, adopter: Str, shelter: Shelter, today: Date) {
@@ -207,20 +208,21 @@ pub fn Animal.record_no_show(edit self, adopter: Str, shelter: Shelter, today: D
   collect_by = @collect_by(adopter, shelter) else fail Refusal.no_offer
   if not is_overdue(collect_by, today) { fail Refusal.not_overdue }
 
-  @record_ending(:no_show(collect_by))
+  record_ending(edit @offers, :no_show(collect_by))
   _ = @queue.remove(0)
   @no_shows.push(adopter)
 }
 
 // An offer that new settings have already cancelled stays cancelled.
-fn Animal.end_offer(edit self, ending: Ending, settings_changes: Int) {
-  if @open_offer(settings_changes) is none { @cancel_offer() } else { @record_ending(ending) }
+fn end_offer(edit offers: [Offer], ending: Ending, settings_changes: Int) {
+  is_open = offers.last() is some(offer) and offer.is_open(settings_changes)
+  record_ending(edit offers, if is_open { ending } else { :cancelled })
 }
 
-fn Animal.cancel_offer(edit self) { @record_ending(:cancelled) }
-
-fn Animal.record_ending(edit self, ending: Ending) {
-  if @offer.take() is some(offer) { @ended_offers.push(EndedOffer { offer, ending }) }
+fn record_ending(edit offers: [Offer], ending: Ending) {
+  if offers.last() is some(offer) and offer.ending is none {
+    offers[offers.size - 1].ending = ending
+  }
 }
 
 // ## Medical holds
@@ -233,7 +235,7 @@ pub fn Animal.place_medical_hold(edit self, medical_hold: MedicalHold) {
 
   @check_in_care()
   if @medical_holds.size >= max_medical_holds { fail Refusal.too_many_medical_holds }
-  @cancel_offer()
+  record_ending(edit @offers, :cancelled)
   @medical_holds.push(medical_hold)
 }
 
@@ -258,7 +260,7 @@ pub fn Animal.reclaim(edit self, owner: Name, now: Moment, recorded_by: Str) {
   claim if succeeds { @departure?.to == :owner(owner) } else { self == old self }
 
   @check_in_care()
-  @cancel_offer()
+  record_ending(edit @offers, :cancelled)
   @departure = Departure { to: :owner(owner), at: now, recorded_by }
 }
 
@@ -299,6 +301,6 @@ pub fn Animal.hand_over(edit self, adopter: Str, shelter: Shelter, now: Moment, 
   claim if succeeds { time.days_between(@arrived_on, shelter.today(now)) >= 2 }
 
   @check_turn(adopter, shelter, shelter.today(now))
-  @end_offer(:collected, shelter.settings_changes())
+  end_offer(edit @offers, :collected, shelter.settings_changes())
   @departure = Departure { to: :adopter(adopter), at: now, recorded_by }
 }

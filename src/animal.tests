@@ -57,5 +57,5 @@ test "an animal has at most 100 offers, including one that new settings have can
   expect animal.make_offer("bo", 1, shelter, march(4), "sam") fails :not_first_in_queue
   expect animal.make_offer("ann", 1, shelter, march(4), "sam") fails :too_many_offers
   animal.hand_over("ann", shelter, march(4).start_of_day(), "sam")
-  expect animal.ended_offers.count(ended => ended.ending is :cancelled) == 100
+  expect animal.offers.count(offer => offer.ending == :cancelled) == 100
 }

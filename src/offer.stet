@@ -5,6 +5,8 @@ import ./hold
 
 pub type OfferDays = Int where 1 <= it <= 30
 
+pub type Ending = collected | no_show(missed: Date) | left_queue | cancelled
+
 pub data Offer {
   adopter: Text,
   days: OfferDays,
@@ -12,10 +14,14 @@ pub data Offer {
   offered_by: Text,
   first_collect_by: Date,
   settings_changes: Int,  // the shelter's count when the offer was made
+  // This is set in place, so that ending an offer needs no room when memory is short.
+  ending: Ending? = none,
 }
 
-pub type Ending = collected | no_show(missed: Date) | left_queue | cancelled
-pub data EndedOffer { offer: Offer, ending: Ending }
+// New settings cancel an offer without recording an ending. This takes the shelter's count of them.
+pub fn Offer.is_open(self, settings_changes: Int) -> Bool {
+  @ending is none and @settings_changes == settings_changes
+}
 
 // The last of the adopter's days. Those are open, after the offer, and not before the release.
 pub fn last_day(calendar: Calendar, offered_on: Date, release_on: Date, days: OfferDays) -> Date {

@@ -7,7 +7,7 @@ import server/verbs { Verbs }
 import ./access { AsStaff, check_role }
 import ./adopter_routes { AdopterView, PageWanted }
 import ./animal { Animal, Status }
-import ./offer { EndedOffer, is_overdue, Offer, OfferDays }
+import ./offer { is_overdue, Offer, OfferDays }
 import ./shelter { Shelter }
 import ./state { database, State }
 
@@ -29,7 +29,19 @@ data OfferView is Json {
   collect_by: Date,
 }
 
-fn view(state: State, offer: Offer, outcome: Outcome, collect_by: Date) -> OfferView {
+fn view(state: State, animal: Animal, offer: Offer) -> OfferView {
+  first_given = offer.first_collect_by
+  (outcome, collect_by) = match offer.ending {
+    some(:collected) => (Outcome.collected, first_given)
+    some(:no_show(missed)) => (Outcome.no_show, missed)
+    some(:left_queue) => (Outcome.left_queue, first_given)
+    some(:cancelled) => (Outcome.cancelled, first_given)
+    none => match state.collect_by(animal, offer.adopter) {
+      some(date) => (Outcome.open, date)
+      none => (Outcome.cancelled, first_given)  // by new settings
+    }
+  }
+
   OfferView {
     adopter: adopter_routes.view(state, offer.adopter),
     days: offer.days,
@@ -40,21 +52,8 @@ fn view(state: State, offer: Offer, outcome: Outcome, collect_by: Date) -> Offer
   }
 }
 
-fn ended_view(state: State, ended: EndedOffer) -> OfferView {
-  first_given = ended.offer.first_collect_by
-  match ended.ending {
-    :collected => view(state, ended.offer, :collected, first_given)
-    :no_show(missed) => view(state, ended.offer, :no_show, missed)
-    :left_queue => view(state, ended.offer, :left_queue, first_given)
-    :cancelled => view(state, ended.offer, :cancelled, first_given)
-  }
-}
-
-fn pending_view(state: State, animal: Animal, offer: Offer, shelter: Shelter) -> OfferView {
-  match animal.collect_by(offer.adopter, shelter) {
-    some(collect_by) => view(state, offer, :open, collect_by)
-    none => view(state, offer, :cancelled, offer.first_collect_by)
-  }
+fn latest_view(state: State, animal: Animal) -> OfferView {
+  view(state, animal, animal.offers.last() else panic("an offer has just been made or ended"))
 }
 
 data NewOffer is Json { adopter: Text, days: OfferDays }
@@ -67,8 +66,7 @@ fn make(staff: AsStaff, request: Request, id: Str, new: NewOffer) -> Response {
       animal.make_offer(new.adopter, new.days, shelter, shelter.today(tx.now), tx.user_id)
     })
 
-    offer = offered.offer else panic("an offer has just been made")
-    Created(view(state, offer, :open, offer.first_collect_by)).respond()
+    Created(latest_view(state, offered)).respond()
   })
 }
 
@@ -77,12 +75,7 @@ data OfferList is Json { offers: List<OfferView> }
 fn list(_: AsStaff, request: Request, id: Str) -> OfferList {
   database.read(request, state => {
     animal = state.animal(id)
-    var offers = animal.ended_offers.map(ended => ended_view(state, ended))
-    if animal.offer is some(offer) {
-      offers.push(pending_view(state, animal, offer, state.shelter()))
-    }
-
-    OfferList { offers }
+    OfferList { offers: animal.offers.map(offer => view(state, animal, offer)) }
   })
 }
 
@@ -96,8 +89,7 @@ fn record_no_show(staff: AsStaff, request: Request, id: Str, body: NoShow) -> Re
       animal.record_no_show(body.adopter, shelter, shelter.today(tx.now))
     })
 
-    ended = passed_on.ended_offers.last() else panic("an offer has just ended")
-    http.json_of(200, ended_view(state, ended))
+    http.json_of(200, latest_view(state, passed_on))
   })
 }
 

@@ -13,7 +13,8 @@ import ./shelter { Shelter }
 import ./state { State }
 
 spec fn own_offer(animal: Animal, viewer: Str) -> Offer? {
-  if animal.offer?.adopter == viewer { animal.offer } else { none }
+  offer = try animal.offers.last()
+  if offer.ending is none and offer.adopter == viewer { offer } else { none }
 }
 
 // Whether two animals agree in all that this adopter may learn. Whatever it leaves out is hidden,

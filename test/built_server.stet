@@ -1,5 +1,6 @@
 // Helpers for the scripts that run the built server on real sockets and files.
 import exec
+import io
 import json
 import settings
 import web
@@ -23,6 +24,23 @@ pub fn start(more_settings: [exec.Variable] = []) -> exec.Child {
   :started(server) = exec.start(program, options) else panic("the server didn't start")
   if Exec.stream(server, :output)?.next() is none { panic("the server didn't start") }
   server
+}
+
+// No script can wait for a hold to end. This has 40 animals whose holds of 3 days are over, and two
+// adopters in the first one's queue.
+const due_animals = embed "data_before_offers/"
+
+pub fn save_due_animals(folder: Path) {
+  io.make_folders(folder)
+  for (name, bytes) in due_animals { io.save("{folder}/{name}", bytes) }
+}
+
+pub fn list_animals(staff: web.Client) -> List<Text> {
+  page = json.parse(call(staff, "GET", "/animals?limit=200", "", 200))
+  var ids = List<Text>()
+  for animal in page.at("animals").items() { ids.push(animal.at("id").text()) }
+
+  ids
 }
 
 pub fn client(token: Str) -> web.Client {

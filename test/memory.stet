@@ -3,7 +3,9 @@ import exec
 import json
 import time
 import web
-import ./built_server { call, client, field, send, staff_token, start, vet_token }
+import ./built_server {
+  call, client, field, list_animals, save_due_animals, send, staff_token, start, vet_token,
+}
 
 // Starts a server with 32 MB and its own data, and sets its shelter up.
 fn start_small(folder: Str) -> exec.Child {
@@ -55,6 +57,61 @@ fn stop_adoptions_when_memory_is_full() {
   longer = `{"hold_days":7,"time_zone":"UTC","closed_weekdays":["saturday","sunday"]}`
   _ = call(staff, "PUT", "/shelter", longer, 200)
   _ = call(staff, "PUT", "/shelter/time-zone", `{"time_zone":"America/Chicago"}`, 200)
+
+  _ = exec.stop(server, :kill, 0s)
+}
+
+fn set_hold_days(staff: web.Client, hold_days: Int) {
+  shelter = `{"hold_days":?,"time_zone":"UTC","closed_weekdays":[]}`.replace("?", "{hold_days}")
+  _ = call(staff, "PUT", "/shelter", shelter, 200)
+}
+
+fn last_outcome(staff: web.Client, animal: Str, count: Int) -> Text {
+  offers = json.parse(call(staff, "GET", "/animals/{animal}/offers", "", 200))
+  offers.at("offers").item(count - 1).at("outcome").text()
+}
+
+// Every animal has had `count` offers, and the last is open. All that ends one is still taken.
+fn end_offers_when_memory_is_full(count: Int, is_new_zone: Bool) {
+  folder: Path = "offers-{count}"
+  save_due_animals(folder)
+  server = start_small("{folder}")
+  staff = client(staff_token)
+  animals = list_animals(staff)[1..]
+  registered = call(staff, "POST", "/adopters", `{"name":"Cy"}`, 201)
+  (adopter, id) = (client(field(registered, "token")), field(registered, "id"))
+  for animal in animals { _ = call(adopter, "PUT", "/animals/{animal}/place", "", 200) }
+
+  offer = json.object().put("adopter", id).put("days", 30).finish()
+  for round in 0..count {
+    set_hold_days(staff, 1 + round % 2)
+    for animal in animals {
+      _ = call(staff, "POST", "/animals/{animal}/offers", offer, 201)
+    }
+  }
+
+  _ = fill_memory(staff)
+  owner = json.object().put("owner", "🐕".repeat(200)).finish()
+  reason = json.object().put("reason", "🐕".repeat(200)).finish()
+  _ = call(staff, "POST", "/animals/{animals[0]}/reclaim", owner, 200)
+  _ = call(client(vet_token), "POST", "/animals/{animals[1]}/medical-holds", reason, 201)
+  _ = call(adopter, "DELETE", "/animals/{animals[2]}/place", "", 204)
+  _ = call(staff, "DELETE", "/animals/{animals[3]}/queue/{id}", "", 204)
+  _ = call(staff, "PUT", "/shelter/days/2100-01-01", `{"open":false}`, 204)
+  outcomes = animals[..5].map(animal => last_outcome(staff, animal, count))
+  if outcomes != ["cancelled", "cancelled", "left_queue", "left_queue", "open"] {
+    panic("an offer has the wrong outcome")
+  }
+
+  if is_new_zone {
+    _ = call(staff, "PUT", "/shelter/time-zone", `{"time_zone":"America/Chicago"}`, 200)
+  } else {
+    set_hold_days(staff, 7)
+  }
+
+  if animals[4..].any(animal => last_outcome(staff, animal, count) != "cancelled") {
+    panic("new settings left an offer open")
+  }
 
   _ = exec.stop(server, :kill, 0s)
 }
@@ -125,6 +182,9 @@ fn take_arrivals_after_an_adopter_floods_the_server() {
 
 fn main() {
   stop_adoptions_when_memory_is_full()
+  end_offers_when_memory_is_full(1, is_new_zone: false)
+  end_offers_when_memory_is_full(20, is_new_zone: true)
+  end_offers_when_memory_is_full(100, is_new_zone: false)
   explain_refusals_when_memory_is_full()
   take_arrivals_after_an_adopter_floods_the_server()
 }
