@@ -2,7 +2,6 @@
 import time { Date }
 import server/store
 import ./hold
-import ./offer { Ending, is_overdue, last_day, Offer, OfferDays }
 import ./refusal { Refusal }
 import ./shelter { HoldDays, Shelter }
 
@@ -22,7 +21,6 @@ pub type Animal {
   pub readonly queue: List<Text> = [],                 // adopters' ids, the earliest first
   pub readonly medical_holds: List<MedicalHold> = [],  // those that haven't been lifted
   pub readonly departure: Departure? = none,
-  pub readonly offers: List<Offer> = [],   // the oldest first
   pub readonly no_shows: List<Text> = [],  // the adopters who haven't joined again since one
 }
   // Nobody has two places.
@@ -34,17 +32,8 @@ pub type Animal {
     @queue.first() == adopter and @medical_holds.is_empty()
   }
 
-  // Only the latest offer can be open.
-  // allow(slow-guard): an animal has at most max_offers offers
-  claim every at in 1..@offers.size { @offers[at - 1].ending is not none }
-
-  // An offer doesn't outlast the adopter's turn, a medical hold or the animal's stay.
-  claim if @offers.last() is some(offer) and offer.ending is none {
-    @queue.first() == offer.adopter and @medical_holds.is_empty() and @departure is none
-  }
-
   // A no-show has no place.
-  // allow(slow-guard): each of at most max_offers offers makes at most one no-show
+  // allow(slow-guard): each of at most 100 offers makes at most one no-show
   claim every adopter in @no_shows { not @queue.has(adopter) }
 
   // Once it has left, nothing about it changes.
@@ -71,7 +60,7 @@ pub fn Animal.status(self) -> Status {
   }
 }
 
-fn Animal.check_in_care(self) {
+pub fn Animal.check_in_care(self) {
   match @status() {
     :in_care => {}
     :reclaimed => fail Refusal.reclaimed
@@ -147,7 +136,7 @@ pub fn Animal.join(edit self, adopter: Str) {
   @queue.push(adopter)
 }
 
-pub fn Animal.leave(edit self, adopter: Str, settings_changes: Int) {
+pub fn Animal.leave(edit self, adopter: Str) {
   claim succeeds == (old @departure is none and (old @queue).has(adopter))
   claim if succeeds { @queue == (old @queue).filter(other => other != adopter) }
 
@@ -157,72 +146,13 @@ pub fn Animal.leave(edit self, adopter: Str, settings_changes: Int) {
   }
 
   @check_in_care()
-  at = @queue.find(adopter) else fail Refusal.not_in_queue
-  if at == 0 { end_offer(edit @offers, :left_queue, settings_changes) }
-  _ = @queue.remove(at)
+  _ = @queue.remove(@queue.find(adopter) else fail Refusal.not_in_queue)
 }
 
-// ## Offers
-
-const max_offers = 100
-
-fn Animal.open_offer(self, shelter: Shelter) -> read Offer? {
-  offer = try @offers.last()
-  if offer.is_open(shelter.settings_changes()) { offer } else { none }
-}
-
-// This is none unless the adopter has the open offer.
-pub fn Animal.collect_by(self, adopter: Str, shelter: Shelter) -> Date? {
-  offer = try @open_offer(shelter)
-  if offer.adopter != adopter { return none }
-  offer.collect_by(shelter.calendar, @release_day(shelter))
-}
-
-pub fn Animal.make_offer(
-  edit self,
-  adopter: Str,
-  days: OfferDays,
-  shelter: Shelter,
-  today: Date,
-  offered_by: Str,
-) {
-  @check_turn(adopter, shelter, today)
-  if @open_offer(shelter) is not none { fail Refusal.already_offered }
-  if @offers.size >= max_offers { fail Refusal.too_many_offers }
-
-  offer = Offer {
-    adopter,
-    days,
-    offered_on: today,
-    offered_by,
-    first_collect_by: last_day(shelter.calendar, today, @release_day(shelter), days),
-    settings_changes: shelter.settings_changes(),
-  }
-
-  record_ending(edit @offers, :cancelled)
-  @offers.push(offer)
-}
-
-pub fn Animal.record_no_show(edit self, adopter: Str, shelter: Shelter, today: Date) {
-  @check_in_care()
-  collect_by = @collect_by(adopter, shelter) else fail Refusal.no_offer
-  if not is_overdue(collect_by, today) { fail Refusal.not_overdue }
-
-  record_ending(edit @offers, :no_show(collect_by))
-  _ = @queue.remove(0)
+// `State.record_no_show` decides whether they are one.
+pub fn Animal.leave_as_no_show(edit self, adopter: Str) {
+  @leave(adopter)
   @no_shows.push(adopter)
-}
-
-// An offer that new settings have already cancelled stays cancelled.
-fn end_offer(edit offers: [Offer], ending: Ending, settings_changes: Int) {
-  is_open = offers.last() is some(offer) and offer.is_open(settings_changes)
-  record_ending(edit offers, if is_open { ending } else { :cancelled })
-}
-
-fn record_ending(edit offers: [Offer], ending: Ending) {
-  if offers.last() is some(offer) and offer.ending is none {
-    offers[offers.size - 1].ending = ending
-  }
 }
 
 // ## Medical holds
@@ -235,7 +165,6 @@ pub fn Animal.place_medical_hold(edit self, medical_hold: MedicalHold) {
 
   @check_in_care()
   if @medical_holds.size >= max_medical_holds { fail Refusal.too_many_medical_holds }
-  record_ending(edit @offers, :cancelled)
   @medical_holds.push(medical_hold)
 }
 
@@ -260,7 +189,6 @@ pub fn Animal.reclaim(edit self, owner: Name, now: Moment, recorded_by: Str) {
   claim if succeeds { @departure?.to == :owner(owner) } else { self == old self }
 
   @check_in_care()
-  record_ending(edit @offers, :cancelled)
   @departure = Departure { to: :owner(owner), at: now, recorded_by }
 }
 
@@ -282,7 +210,7 @@ pub fn Animal.is_adoptable(self, shelter: Shelter, today: Date) -> Bool {
 }
 
 // Fails unless the animal may go to this adopter today.
-fn Animal.check_turn(self, adopter: Str, shelter: Shelter, today: Date) {
+pub fn Animal.check_turn(self, adopter: Str, shelter: Shelter, today: Date) {
   @check_adoptable(shelter, today)
   if @queue.first() != adopter { fail Refusal.not_first_in_queue }
 }
@@ -301,6 +229,5 @@ pub fn Animal.hand_over(edit self, adopter: Str, shelter: Shelter, now: Moment, 
   claim if succeeds { time.days_between(@arrived_on, shelter.today(now)) >= 2 }
 
   @check_turn(adopter, shelter, shelter.today(now))
-  end_offer(edit @offers, :collected, shelter.settings_changes())
   @departure = Departure { to: :adopter(adopter), at: now, recorded_by }
 }

@@ -29,14 +29,14 @@ data OfferView is Json {
   collect_by: Date,
 }
 
-fn view(state: State, animal: Animal, offer: Offer) -> OfferView {
+fn view(state: State, id: Str, animal: Animal, offer: Offer) -> OfferView {
   first_given = offer.first_collect_by
   (outcome, collect_by) = match offer.ending {
     some(:collected) => (Outcome.collected, first_given)
     some(:no_show(missed)) => (Outcome.no_show, missed)
     some(:left_queue) => (Outcome.left_queue, first_given)
     some(:cancelled) => (Outcome.cancelled, first_given)
-    none => match state.collect_by(animal, offer.adopter) {
+    none => match state.collect_by(id, animal, offer.adopter) {
       some(date) => (Outcome.open, date)
       none => (Outcome.cancelled, first_given)  // by new settings
     }
@@ -52,21 +52,13 @@ fn view(state: State, animal: Animal, offer: Offer) -> OfferView {
   }
 }
 
-fn latest_view(state: State, animal: Animal) -> OfferView {
-  view(state, animal, animal.offers.last() else panic("an offer has just been made or ended"))
-}
-
 data NewOffer is Json { adopter: Text, days: OfferDays }
 
 fn make(staff: AsStaff, request: Request, id: Str, new: NewOffer) -> Response {
   database.write(request, staff.caller, (state, tx) => {
     check_role(tx, :staff)
-    shelter = state.shelter()
-    offered = state.edit_animal(id, animal => {
-      animal.make_offer(new.adopter, new.days, shelter, shelter.today(tx.now), tx.user_id)
-    })
-
-    Created(latest_view(state, offered)).respond()
+    offer = state.make_offer(tx, id, new.adopter, new.days)
+    Created(view(state, id, state.animal(id), offer)).respond()
   })
 }
 
@@ -75,7 +67,7 @@ data OfferList is Json { offers: List<OfferView> }
 fn list(_: AsStaff, request: Request, id: Str) -> OfferList {
   database.read(request, state => {
     animal = state.animal(id)
-    OfferList { offers: animal.offers.map(offer => view(state, animal, offer)) }
+    OfferList { offers: state.offers(id).map(offer => view(state, id, animal, offer)) }
   })
 }
 
@@ -84,12 +76,8 @@ data NoShow is Json { adopter: Text }
 fn record_no_show(staff: AsStaff, request: Request, id: Str, body: NoShow) -> Response {
   database.write(request, staff.caller, (state, tx) => {
     check_role(tx, :staff)
-    shelter = state.shelter()
-    passed_on = state.edit_animal(id, animal => {
-      animal.record_no_show(body.adopter, shelter, shelter.today(tx.now))
-    })
-
-    http.json_of(200, latest_view(state, passed_on))
+    missed = state.record_no_show(tx, id, body.adopter)
+    http.json_of(200, view(state, id, state.animal(id), missed))
   })
 }
 
@@ -103,7 +91,7 @@ Pickup is Json { writes_null = true }
 fn pickup(state: State, id: Str, animal: Animal, shelter: Shelter, today: Date) -> Pickup? {
   first = try animal.queue.first()
   if not animal.is_adoptable(shelter, today) { return none }
-  collect_by = animal.collect_by(first, shelter)
+  collect_by = state.collect_by(id, animal, first)
   step: Step = match collect_by {
     none => :to_offer
     some(date) => if is_overdue(date, today) { :overdue } else { :offered }

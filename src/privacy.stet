@@ -12,8 +12,8 @@ import ./queue_routes
 import ./shelter { Shelter }
 import ./state { State }
 
-spec fn own_offer(animal: Animal, viewer: Str) -> Offer? {
-  offer = try animal.offers.last()
+spec fn own_offer(state: State, id: Str, viewer: Str) -> Offer? {
+  offer = try state.latest_offers.row(id)
   if offer.ending is none and offer.adopter == viewer { offer } else { none }
 }
 
@@ -28,7 +28,6 @@ spec fn look_alike(one: Animal, other: Animal, viewer: Str) -> Bool {
     and one.queue.size == other.queue.size
     and one.queue.find(viewer) == other.queue.find(viewer)
     and one.no_shows.has(viewer) == other.no_shows.has(viewer)
-    and own_offer(one, viewer) == own_offer(other, viewer)
     and match (one.departure?.to, other.departure?.to) {
       (none, none) | (some(:owner(_)), some(:owner(_))) => true
       (some(:adopter(first)), some(:adopter(second))) => (first == viewer) == (second == viewer)
@@ -39,6 +38,7 @@ spec fn look_alike(one: Animal, other: Animal, viewer: Str) -> Bool {
 // The two states may differ in anything else, such as the adopters and their names.
 spec fn look_alike_at(one: State, other: State, id: Str, viewer: Str) -> Bool {
   identical(one.find_shelter(), other.find_shelter())
+    and own_offer(one, id, viewer) == own_offer(other, id, viewer)
     and match (one.animals.row(id), other.animals.row(id)) {
       (some(first), some(second)) => look_alike(first, second, viewer)
       (none, none) => true

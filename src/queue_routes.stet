@@ -41,7 +41,7 @@ pub fn view(state: State, id: Str, animal: Animal, adopter: Str) -> PlaceView {
     animal: id,
     status,
     place: if status is :waiting { place } else { none },
-    collect_by: state.collect_by(animal, adopter),
+    collect_by: state.collect_by(id, animal, adopter),
   }
 }
 
@@ -69,8 +69,7 @@ fn leave(adopter: AsAdopter, request: Request, id: Str) -> Response {
 
 pub fn leave_queue(edit state: State, tx: Tx, id: Str) -> Response {
   check_role(tx, :adopter)
-  settings_changes = state.settings_changes()
-  _ = state.edit_animal(id, animal => animal.leave(tx.user_id, settings_changes))
+  _ = state.edit_animal(id, animal => animal.leave(tx.user_id))
   http.empty(204)
 }
 
@@ -103,8 +102,7 @@ fn show_queue(_: AsStaff, request: Request, id: Str) -> QueueView {
 fn remove_adopter(staff: AsStaff, request: Request, id: Str, adopter: Str) -> Response {
   database.write(request, staff.caller, (state, tx) => {
     check_role(tx, :staff)
-    settings_changes = state.settings_changes()
-    _ = state.edit_animal(id, animal => animal.leave(adopter, settings_changes))
+    _ = state.edit_animal(id, animal => animal.leave(adopter))
     http.empty(204)
   })
 }

@@ -5,6 +5,7 @@ import server/saved_state { Tx }
 import server/store
 import ./access { Role }
 import ./animal { Animal, Name, Status }
+import ./offer { is_overdue, Offer, OfferDays }
 import ./refusal { Refusal }
 import ./shelter { Shelter }
 
@@ -34,6 +35,11 @@ pub type State {
   shelters: store.Table<Text, Shelter> = store.Table(),
   pub adopters: store.Table<Text, Adopter, store.InMemory, AdopterIndexes> = store.Table(),
   pub animals: store.Table<Text, Animal, store.InMemory, AnimalIndexes> = store.Table(),
+
+  // Each animal's latest offer, and those before it, which count from 0. In the animal's row they
+  // would use up the room that a reclaim or a medical hold needs when memory is short.
+  pub readonly latest_offers: store.Table<Text, Offer> = store.Table(),
+  earlier_offers: store.Table<(Text, Int), Offer> = store.Table(),
 }
 
 pub State is store.Tables
@@ -45,13 +51,8 @@ const shelter_key = "shelter"
 pub fn State.find_shelter(self) -> Shelter? { @shelters.get(shelter_key) }
 
 // This doesn't copy the shelter, whose calendar may be large.
-pub fn State.settings_changes(self) -> Int {
+fn State.settings_changes(self) -> Int {
   @shelters.read(shelter_key, shelter => shelter.settings_changes()) else 0
-}
-
-// The deadline of this adopter's open offer, if they have one.
-pub fn State.collect_by(self, animal: Animal, adopter: Str) -> Date? {
-  try @shelters.read(shelter_key, shelter => animal.collect_by(adopter, shelter))
 }
 
 const max_dates = 10_000
@@ -85,13 +86,74 @@ pub fn State.has_animals_in_care(self) -> Bool {
   @animals.count_by(it => it.status, Status.in_care.name) > 0
 }
 
-// Returns the animal as it is afterward.
+// Returns the animal as it is afterward. Its offer ends if the change calls for that.
 pub fn State.edit_animal(edit self, id: Str, change: fn(edit Animal) fails Refusal) -> Animal {
   var animal = @animal(id)
   change(edit animal) catch refusal { fail refusal.error() }
   @animals.put(id, animal)
+  if @open_offer(id) is some(offer) and offer.ending_for(animal) is some(ending) {
+    @latest_offers.put(id, Offer { ..offer, ending })
+  }
+
   animal
 }
+
+// ## Offers
+
+const max_offers = 100
+
+fn State.open_offer(self, id: Str) -> Offer? {
+  offer = try @latest_offers.get(id)
+  if offer.is_open(@settings_changes()) { offer } else { none }
+}
+
+// The deadline of this adopter's open offer, if they have one. `animal` is the one with this id.
+pub fn State.collect_by(self, id: Str, animal: Animal, adopter: Str) -> Date? {
+  offer = try @open_offer(id)
+  if offer.adopter != adopter { return none }
+  @shelters.read(shelter_key, shelter => offer.collect_by(animal, shelter))
+}
+
+// The oldest comes first.
+pub fn State.offers(self, id: Str) -> List<Offer> {
+  latest = @latest_offers.get(id) else return []
+  @earlier_offers.all().under(id).values() + [latest]
+}
+
+pub fn State.make_offer(edit self, tx: Tx, id: Str, adopter: Str, days: OfferDays) -> Offer {
+  (shelter, animal) = (@shelter(), @animal(id))
+  offer = Offer(animal, adopter, days, shelter, shelter.today(tx.now), tx.user_id) catch refusal {
+    fail refusal.error()
+  }
+
+  if @open_offer(id) is not none { fail Refusal.already_offered.error() }
+  if @latest_offers.get(id) is some(last) {
+    number = @earlier_offers.count_under(id)
+    if number + 1 >= max_offers { fail Refusal.too_many_offers.error() }
+    @earlier_offers.insert((id, number), Offer { ..last, ending: last.ending else :cancelled })
+  }
+
+  @latest_offers.put(id, offer)
+  offer
+}
+
+// Returns the offer that was missed.
+pub fn State.record_no_show(edit self, tx: Tx, id: Str, adopter: Str) -> Offer {
+  animal = @animal(id)
+  animal.check_in_care() catch refusal { fail refusal.error() }
+  offer = @open_offer(id) else fail Refusal.no_offer.error()
+  if offer.adopter != adopter { fail Refusal.no_offer.error() }
+  shelter = @shelter()
+  collect_by = offer.collect_by(animal, shelter)
+  if not is_overdue(collect_by, shelter.today(tx.now)) { fail Refusal.not_overdue.error() }
+
+  missed = Offer { ..offer, ending: :no_show(collect_by) }
+  @latest_offers.put(id, missed)
+  _ = @edit_animal(id, it => it.leave_as_no_show(adopter))
+  missed
+}
+
+// ## The rules
 
 pub State is saved_state.Stored {
   // A token may be replaced while a request that used it is still running.
@@ -102,7 +164,7 @@ pub State is saved_state.Stored {
 
   fn rules(before: State, after: State, edit tx: Tx) {
     // A new table won't compile until it's listed here.
-    State { shelters, adopters, animals } = after
+    State { shelters, adopters, animals, latest_offers: _, earlier_offers: _ } = after
     is_staff = tx.role == Role.staff.number
     spec was_refused = tx.broken_rule is not none
 

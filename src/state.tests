@@ -238,3 +238,33 @@ test "a full calendar takes no more dates, even from a new week that closes toda
   shelter.calendar.set_exception(march(10), none, today: march(4))
   expect state.put_shelter(shelter) succeeds
 }
+
+fn staff_on(day: Int) -> Tx {
+  saved_state.fake_tx("sam", march(day).start_of_day(), Role.staff.number)
+}
+
+fn set_hold_days(edit state: State, hold_days: HoldDays) {
+  var shelter = state.shelter()
+  shelter.set_hold_days(hold_days)
+  state.put_shelter(shelter)
+}
+
+// The code with which an offer of Rex is refused on 4 March.
+fn offer_refusal(edit state: State, adopter: Str) -> Text? {
+  _ = state.make_offer(staff_on(4), "rex", adopter, 1) catch refusal { return "{refusal.code}" }
+  none
+}
+
+test "an animal has at most 100 offers, including one that new settings have cancelled" {
+  var state = state_with_rex(["ann", "bo"])
+  for number in 0..100 {
+    set_hold_days(edit state, 1 + number % 2)
+    _ = state.make_offer(staff_on(4), "rex", "ann", 1 + number % 30)
+  }
+
+  expect offer_refusal(edit state, "ann") == "already_offered"
+  set_hold_days(edit state, 1)
+  expect offer_refusal(edit state, "bo") == "not_first_in_queue"
+  expect offer_refusal(edit state, "ann") == "too_many_offers"
+  expect state.offers("rex").map(offer => Int(offer.days)) == List.filled_by(100, at => 1 + at % 30)
+}

@@ -72,12 +72,18 @@ fn last_outcome(staff: web.Client, animal: Str, count: Int) -> Text {
 }
 
 // Every animal has had `count` offers, and the last is open. All that ends one is still taken.
-fn end_offers_when_memory_is_full(count: Int, is_new_zone: Bool) {
+fn end_offers_when_memory_is_full(count: Int, is_new_zone: Bool, more_animals: Int = 0) {
   folder: Path = "offers-{count}"
   save_due_animals(folder)
   server = start_small("{folder}")
   staff = client(staff_token)
   animals = list_animals(staff)[1..]
+
+  // A large table packs its small rows, and unpacking one takes part of the reserve.
+  for _ in 0..more_animals {
+    _ = call(staff, "POST", "/animals", `{"description":"a dog"}`, 201)
+  }
+
   registered = call(staff, "POST", "/adopters", `{"name":"Cy"}`, 201)
   (adopter, id) = (client(field(registered, "token")), field(registered, "id"))
   for animal in animals { _ = call(adopter, "PUT", "/animals/{animal}/place", "", 200) }
@@ -183,7 +189,7 @@ fn take_arrivals_after_an_adopter_floods_the_server() {
 fn main() {
   stop_adoptions_when_memory_is_full()
   end_offers_when_memory_is_full(1, is_new_zone: false)
-  end_offers_when_memory_is_full(20, is_new_zone: true)
+  end_offers_when_memory_is_full(10, is_new_zone: true, more_animals: 5_000)
   end_offers_when_memory_is_full(100, is_new_zone: false)
   explain_refusals_when_memory_is_full()
   take_arrivals_after_an_adopter_floods_the_server()
