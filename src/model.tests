@@ -5,8 +5,8 @@ import time
 import server/scenarios { Reply, TestClient, power_loss, start }
 import ./main
 import ./scenes {
-  hand_over, id_of, new_adopter, put_settings, put_time_zone, reclaim, refusal, set_clock, set_up,
-  staff, vet,
+  hand_over, id_of, make_offer, new_adopter, no_show, put_settings, put_time_zone, reclaim, refusal,
+  set_clock, set_up, staff, vet,
 }
 
 with scenarios
@@ -34,6 +34,8 @@ type Action =
   | lift_medical_hold(is_vet: Bool)  // the oldest one
   | reclaim
   | hand_over(Who)
+  | offer(Who, days: Length)
+  | no_show(Who)
 
 type Event =
   | pass_days(Length)
@@ -78,6 +80,9 @@ fn Week.closed_days(self) -> List<Int> {
   @closed.filter(weekday => weekday != @open).map(weekday => Int(weekday))
 }
 
+// `shown` is the deadline first given, or the one that was missed.
+type Promise { who: Int, days: Int, made: Int, shown: Int, outcome: Text = "open" }
+
 type Stray {
   arrived: Int,
   hold_days: Int,
@@ -86,6 +91,16 @@ type Stray {
   medical_holds: Int = 0,
   status: Text = "in_care",
   adopted_by: Int? = none,
+  offers: List<Promise> = [],
+  no_shows: Set<Int> = Set(),
+}
+
+fn Stray.open_offer(self) -> Promise? { @offers.first_where(offer => offer.outcome == "open") }
+
+fn Stray.end_offer(edit self, outcome: Str) {
+  for edit offer in @offers {
+    if offer.outcome == "open" { offer.outcome = outcome }
+  }
 }
 
 // This is noon, in UTC, on the Thursday before New York's clocks go forward.
@@ -132,6 +147,32 @@ fn Model.release_day(self, stray: Stray) -> Int {
   last + 1
 }
 
+fn Model.last_day_to_collect(self, stray: Stray, made: Int, days: Int) -> Int {
+  release_day = @release_day(stray)
+  var last = made, left = days
+  while left > 0 {
+    last += 1
+    if last >= release_day and @is_open(last) { left -= 1 }
+  }
+
+  last
+}
+
+fn Model.collect_by(self, stray: Stray, offer: Promise) -> Int {
+  if offer.outcome != "open" { return offer.shown }
+  max(offer.shown, @last_day_to_collect(stray, offer.made, offer.days))
+}
+
+// The deadline of this adopter's open offer.
+fn Model.deadline(self, stray: Stray, who: Int) -> Int? {
+  offer = try stray.open_offer()
+  if offer.who == who { @collect_by(stray, offer) } else { none }
+}
+
+fn Model.is_adoptable(self, stray: Stray) -> Bool {
+  stray.status == "in_care" and @today >= @release_day(stray) and stray.medical_holds == 0
+}
+
 // Several steps in a row are often about the same animal, since small numbers are the likeliest.
 fn Model.pick(self, newer_animals: Size) -> Int { @strays.size - 1 - newer_animals % @strays.size }
 
@@ -141,8 +182,10 @@ fn Model.apply(edit self, step: Step) -> Text {
     :happen(event) => @undergo(event)
     :act(newer_animals, action) => {
       at = @pick(newer_animals)
-      has_waited = @today >= @release_day(@strays[at])
-      @strays[at].apply(action, has_waited)
+      var stray = @strays[at]
+      answer = stray.apply(action, self)
+      @strays[at] = stray
+      answer
     }
   }
 }
@@ -172,6 +215,10 @@ fn Model.undergo(edit self, event: Event) -> Text {
       @cut_short.retain(number => number < today)
       @last_page = today
 
+      if hold_days != @hold_days {
+        for edit stray in @strays { stray.end_offer("cancelled") }
+      }
+
       @hold_days = hold_days
       @closed_weekdays = week.closed_days()
       if @is_usually_open(@today) and @closed_weekdays.has(@today % 7) {
@@ -186,6 +233,7 @@ fn Model.undergo(edit self, event: Event) -> Text {
       @turn_page()
       for edit stray in @strays {
         if stray.status == "in_care" { stray.extra_days += 1 }
+        stray.end_offer("cancelled")
       }
     }
     :set_day(away, is_open) => {
@@ -205,29 +253,58 @@ fn Model.undergo(edit self, event: Event) -> Text {
   "done"
 }
 
-fn Stray.apply(edit self, action: Action, has_waited: Bool) -> Text {
+// Why this adopter can't have it today.
+fn Stray.why_not(self, who: Int, model: Model) -> Text? {
+  if model.today < model.release_day(self) { return "409 stray_hold" }
+  if @medical_holds > 0 { return "409 medical_hold" }
+  if @queue.first() != who { "409 not_first_in_queue" } else { none }
+}
+
+fn Stray.apply(edit self, action: Action, model: Model) -> Text {
   if action is :lift_medical_hold(false) { return "403 wrong_role" }
   if @status != "in_care" { return "409 {@status}" }
   match action {
-    :join(who) => if not @queue.has(who) { @queue.push(who) }
+    :join(who) => {
+      if not @queue.has(who) { @queue.push(who) }
+      _ = @no_shows.swap_remove(who)
+    }
     :leave(who) | :take_off_queue(who) => {
       _ = @queue.remove(@queue.find(who) else return "404 not_in_queue")
+      if @open_offer()?.who == who { @end_offer("left_queue") }
     }
     :place_medical_hold(_) => {
       if @medical_holds == 100 { return "409 too_many_medical_holds" }
       @medical_holds += 1
+      @end_offer("cancelled")
     }
     :lift_medical_hold(_) => {
       if @medical_holds == 0 { return "404 no_such_medical_hold" }
       @medical_holds -= 1
     }
-    :reclaim => @status = "reclaimed"
+    :reclaim => {
+      @status = "reclaimed"
+      @end_offer("cancelled")
+    }
     :hand_over(who) => {
-      if not has_waited { return "409 stray_hold" }
-      if @medical_holds > 0 { return "409 medical_hold" }
-      if @queue.first() != who { return "409 not_first_in_queue" }
+      if @why_not(who, model) is some(reason) { return reason }
       @status = "adopted"
       @adopted_by = who
+      @end_offer("collected")
+    }
+    :offer(who, days) => {
+      if @why_not(who, model) is some(reason) { return reason }
+      if @open_offer() is not none { return "409 already_offered" }
+      if @offers.size == 100 { return "409 too_many_offers" }
+      shown = model.last_day_to_collect(self, model.today, days)
+      @offers.push(Promise { who, days, made: model.today, shown })
+    }
+    :no_show(who) => {
+      missed = model.deadline(self, who) else return "409 no_offer"
+      if model.today <= missed { return "409 not_overdue" }
+      @offers[@offers.size - 1].shown = missed
+      @end_offer("no_show")
+      @queue.retain(other => other != who)
+      @no_shows.add(who)
     }
   }
 
@@ -308,6 +385,8 @@ fn Kennel.apply(edit self, action: Action, adopters: [TestClient]) -> Reply {
     }
     :reclaim => reclaim(path)
     :hand_over(who) => hand_over(path, id_of(adopters[who]))
+    :offer(who, days) => make_offer(path, id_of(adopters[who]), days)
+    :no_show(who) => no_show(path, id_of(adopters[who]))
   }
 }
 
@@ -330,11 +409,10 @@ fn check_shelter(model: Model) {
 fn check_animal(id: Str, stray: Stray, model: Model) {
   shown = staff().get("/animals/{id}")
   (is_here, release_day) = (stray.status == "in_care", model.release_day(stray))
-  is_adoptable = is_here and model.today >= release_day and stray.medical_holds == 0
   expect shown.text_at("status") == stray.status
   expect shown.text_at("arrived_on") == "{date_of(stray.arrived)}"
   expect shown.json_at("release_on") == if is_here { "\"{date_of(release_day)}\"" } else { "null" }
-  expect shown.json_at("adoptable") == "{is_adoptable}"
+  expect shown.json_at("adoptable") == "{model.is_adoptable(stray)}"
   expect shown.json_at("on_medical_hold") == "{stray.medical_holds > 0}"
   expect shown.int_at("queue_size") == if is_here { stray.queue.size } else { 0 }
   if not is_here {
@@ -343,14 +421,52 @@ fn check_animal(id: Str, stray: Stray, model: Model) {
   }
 }
 
+const names: List<Text> = ["ann", "bo", "cy"]
+
+fn json_date(number: Int?) -> Text {
+  if number is some(day) { "\"{date_of(day)}\"" } else { "null" }
+}
+
+fn check_offers(id: Str, stray: Stray, model: Model) {
+  shown = staff().get("/animals/{id}/offers")
+  expect shown.int_at("offers.size") == stray.offers.size
+  for at, offer in stray.offers {
+    expect shown.text_at("offers.{at}.adopter.name") == names[offer.who]
+    expect shown.int_at("offers.{at}.days") == offer.days
+    expect shown.json_at("offers.{at}.offered_on") == json_date(offer.made)
+    expect shown.text_at("offers.{at}.outcome") == offer.outcome
+    expect shown.json_at("offers.{at}.collect_by") == json_date(model.collect_by(stray, offer))
+  }
+}
+
+fn check_pickups(desk: Desk, model: Model) {
+  shown = staff().get("/pickups?limit=200")
+  var count = 0
+  for at, stray in model.strays {
+    first = stray.queue.first() else continue
+    if not model.is_adoptable(stray) { continue }
+    deadline = model.deadline(stray, first)
+    step =
+      deadline.map(day => if model.today > day { "overdue" } else { "offered" }) else "to_offer"
+    expect shown.text_at("pickups.{count}.animal") == desk.kennels[at].id
+    expect shown.text_at("pickups.{count}.adopter.name") == names[first]
+    expect shown.text_at("pickups.{count}.step") == step
+    expect shown.json_at("pickups.{count}.collect_by") == json_date(deadline)
+    count += 1
+  }
+
+  expect shown.int_at("pickups.size") == count
+}
+
 fn check_places(who: Int, desk: Desk, model: Model) {
   shown = desk.adopters[who].get("/me/places?limit=200")
   var count = 0
   for at, stray in model.strays {
-    ahead = stray.queue.find(who) else continue
-    (status, place) = match stray.status[..] {
-      "in_care" => ("waiting", "{ahead + 1}")
-      "reclaimed" => ("reclaimed", "null")
+    if not stray.queue.has(who) and not stray.no_shows.has(who) { continue }
+    (status, place) = match (stray.queue.find(who), stray.status[..]) {
+      (none, _) => ("no_show", "null")
+      (some(ahead), "in_care") => ("waiting", "{ahead + 1}")
+      (_, "reclaimed") => ("reclaimed", "null")
       else =>
         (if stray.adopted_by == who { "adopted_by_you" } else { "adopted_by_another" }, "null")
     }
@@ -358,6 +474,7 @@ fn check_places(who: Int, desk: Desk, model: Model) {
     expect shown.text_at("places.{count}.animal") == desk.kennels[at].id
     expect shown.text_at("places.{count}.status") == status
     expect shown.json_at("places.{count}.place") == place
+    expect shown.json_at("places.{count}.collect_by") == json_date(model.deadline(stray, who))
     count += 1
   }
 
@@ -368,7 +485,11 @@ fn compare(step: Step, edit desk: Desk, edit model: Model) {
   expected = model.apply(step)
   expect desk.apply(step, model) == expected
   check_shelter(model)
-  for at, stray in model.strays { check_animal(desk.kennels[at].id, stray, model) }
+  check_pickups(desk, model)
+  for at, stray in model.strays {
+    check_animal(desk.kennels[at].id, stray, model)
+    check_offers(desk.kennels[at].id, stray, model)
+  }
 
   for who in 0..=2 { check_places(who, desk, model) }
 }
@@ -400,14 +521,18 @@ fn adopt_them_all(edit desk: Desk, edit model: Model) {
   }
 }
 
+fn start_scene(zone: Zone) -> (Desk, Model) {
+  today = zone.day_at(start_minute)
+  model = Model { zone, today, last_page: today }
+  set_clock_to(model.minute)
+  set_up(2, closed: ["sunday"], time_zone: zone.id)
+  (Desk { adopters: names.map(name => new_adopter(name)) }, model)
+}
+
 // The shelter is empty between the two rounds, and moves to the second zone then.
 fn compare_rounds(first_zone: Zone, first: [Step], second_zone: Zone, second: [Step]) {
   scenarios.run(main.main, settings: scenes.server_settings(), () => {
-    today = first_zone.day_at(start_minute)
-    var model = Model { zone: first_zone, today, last_page: today }
-    set_clock_to(model.minute)
-    set_up(2, closed: ["sunday"], time_zone: first_zone.id)
-    var desk = Desk { adopters: [new_adopter("ann"), new_adopter("bo"), new_adopter("cy")] }
+    var (desk, model) = start_scene(first_zone)
     for (zone, steps) in [(first_zone, first), (second_zone, second)] {
       compare(:happen(:enter(2, Week { open: 0, closed: [6] }, zone)), edit desk, edit model)
       for _ in 0..2 { compare(:happen(:arrive), edit desk, edit model) }
@@ -427,4 +552,40 @@ test "the server agrees with a plain model" (
 ) {
   set_time_limit(5m)
   compare_rounds(first_zone, first, second_zone, second)
+}
+
+type Round { days: Length, meanwhile: List<Step> } where meanwhile.size <= 5
+type Rounds = List<Round> where it.size <= 6
+
+// Few generated steps reach an offer either. So this makes one as soon as the first animal is due,
+// takes the round's steps, and tries for a no-show on both sides of each midnight while it's open.
+fn run_out_offer(round: Round, edit desk: Desk, edit model: Model) {
+  for who in 0..=2 { take_action(0, :join(who), edit desk, edit model) }
+
+  while model.today < model.release_day(model.strays[0]) {
+    compare(:happen(:pass_days(1)), edit desk, edit model)
+  }
+
+  first = Who.of(model.strays[0].queue[0]) else panic("that's an adopter")
+  take_action(0, :offer(first, round.days), edit desk, edit model)
+  for step in round.meanwhile { compare(step, edit desk, edit model) }
+
+  var is_minute_early = true
+  loop {
+    take_action(0, :no_show(first), edit desk, edit model)
+    if model.deadline(model.strays[0], first) is none { return }
+    compare(:happen(:wait_for_midnight(is_minute_early)), edit desk, edit model)
+    is_minute_early = not is_minute_early
+  }
+}
+
+test "the server agrees with the model about offers" (zone: Zone, rounds: Rounds) {
+  set_time_limit(5m)
+  scenarios.run(main.main, settings: scenes.server_settings(), () => {
+    var (desk, model) = start_scene(zone)
+    compare(:happen(:arrive), edit desk, edit model)
+    for round in rounds {
+      if model.strays[0].status == "in_care" { run_out_offer(round, edit desk, edit model) }
+    }
+  })
 }
