@@ -42,6 +42,9 @@ pub fn Offer.is_open(self, settings_changes: Int) -> Bool {
   @ending is none and @settings_changes == settings_changes
 }
 
+// Only an offer that isn't open is replaced, so if it has no ending, new settings cancelled it.
+pub fn Offer.as_replaced(self) -> Offer { Offer { ..self, ending: @ending else :cancelled } }
+
 // How an open offer ends when its animal comes to be like this, or none if it stays open.
 pub fn Offer.ending_for(self, animal: Animal) -> Ending? {
   if animal.status() is :adopted { return :collected }

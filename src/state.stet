@@ -114,6 +114,14 @@ pub fn State.collect_by(self, id: Str, animal: Animal, adopter: Str) -> Date? {
   @shelters.read(shelter_key, shelter => offer.collect_by(animal, shelter))
 }
 
+// Whether this adopter has an open offer that's overdue.
+fn State.is_late(self, id: Str, adopter: Str, now: Moment) -> Bool {
+  @animals.get(id) is some(animal)
+    and @find_shelter() is some(shelter)
+    and @collect_by(id, animal, adopter) is some(collect_by)
+    and is_overdue(collect_by, shelter.today(now))
+}
+
 // The oldest comes first.
 pub fn State.offers(self, id: Str) -> List<Offer> {
   latest = @latest_offers.get(id) else return []
@@ -130,7 +138,7 @@ pub fn State.make_offer(edit self, tx: Tx, id: Str, adopter: Str, days: OfferDay
   if @latest_offers.get(id) is some(last) {
     number = @earlier_offers.count_under(id)
     if number + 1 >= max_offers { fail Refusal.too_many_offers.error() }
-    @earlier_offers.insert((id, number), Offer { ..last, ending: last.ending else :cancelled })
+    @earlier_offers.insert((id, number), last.as_replaced())
   }
 
   @latest_offers.put(id, offer)
@@ -164,7 +172,7 @@ pub State is saved_state.Stored {
 
   fn rules(before: State, after: State, edit tx: Tx) {
     // A new table won't compile until it's listed here.
-    State { shelters, adopters, animals, latest_offers: _, earlier_offers: _ } = after
+    State { shelters, adopters, animals, latest_offers, earlier_offers } = after
     is_staff = tx.role == Role.staff.number
     spec was_refused = tx.broken_rule is not none
 
@@ -279,6 +287,74 @@ pub State is saved_state.Stored {
 
     kept_vets_lift = tx.keeps_rule("only a veterinarian lifts a medical hold", vets_lift)
     proved require kept_vets_lift
+
+    // A latest offer that has changed and has no ending is a new one.
+    due_offers = latest_offers.all_changes(before.latest_offers, (id, _, now) => {
+      offer = now else return true
+      if offer.ending is not none { return true }
+      is_staff
+        and before.open_offer(id) is none
+        and before.find_shelter() is some(shelter)
+        and animals.get(id) is some(animal)
+        and animal.is_adoptable(shelter, shelter.today(tx.now))
+        and animal.queue.first() == offer.adopter
+        and offer.offered_on == shelter.today(tx.now)
+        and offer.settings_changes == shelter.settings_changes()
+    })
+
+    kept_due_offers =
+      tx.keeps_rule("staff make an offer, one at a time, where a handover could be", due_offers)
+    proved require kept_due_offers
+
+    latest_kept = latest_offers.all_changes(before.latest_offers, (id, was, now) => {
+      offer = now else return false
+      if offer.ending is not none {
+        return before.open_offer(id) == Offer { ..offer, ending: none }
+      }
+
+      was is none or earlier_offers.has((id, before.earlier_offers.count_under(id)))
+    })
+
+    earlier_kept = earlier_offers.all_changes(before.earlier_offers, ((id, _), was, now) => {
+      was is none and before.latest_offers.get(id) is some(last) and now == last.as_replaced()
+    })
+
+    kept_offers =
+      tx.keeps_rule("an offer ends once, and stays on record", latest_kept and earlier_kept)
+    proved require kept_offers
+
+    // Otherwise days on which the adopter couldn't collect would count against them.
+    offers_end = animals.all_changes(before.animals, (id, _, now) => {
+      (some(offer), some(animal)) = (after.open_offer(id), now) else return true
+      animal.departure is none
+        and animal.medical_holds.is_empty()
+        and animal.queue.first() == offer.adopter
+    })
+
+    kept_offers_end = tx.keeps_rule(
+      "no offer outlasts the adopter's turn, a medical hold or the animal's stay",
+      offers_end,
+    )
+    proved require kept_offers_end
+
+    missed_offers = latest_offers.all_changes(before.latest_offers, (id, _, now) => {
+      offer = now else return true
+      offer.ending is not some(:no_show(_))
+        or (is_staff and before.is_late(id, offer.adopter, tx.now))
+    })
+
+    missed_places = animals.all_changes(before.animals, (id, was, now) => {
+      known = was?.no_shows else []
+      (now?.no_shows else []).all(adopter => {
+        known.has(adopter) or (is_staff and before.is_late(id, adopter, tx.now))
+      })
+    })
+
+    kept_true_no_shows = tx.keeps_rule(
+      "only staff record a no-show, and only once the adopter is overdue",
+      missed_offers and missed_places,
+    )
+    proved require kept_true_no_shows
 
     // No rule refuses an owner's reclaim, even one that's added above and is only guarded.
     if not tx.skips_proof {

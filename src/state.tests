@@ -20,7 +20,11 @@ fn state_with_sick_rex() -> State {
 
 // Returns the name of the rule that this edit breaks on 4 March, if there is one. Ann makes it.
 fn broken_rule(before: State, role: Role, make_edit: fn(edit State)) -> Text? {
-  var after = copy before, tx = saved_state.fake_tx("ann", march(4).start_of_day(), role.number)
+  broken_rule_on(4, before, role, make_edit)
+}
+
+fn broken_rule_on(day: Int, before: State, role: Role, make_edit: fn(edit State)) -> Text? {
+  var after = copy before, tx = saved_state.fake_tx("ann", march(day).start_of_day(), role.number)
   make_edit(edit after)
   saved_state.run_rules(before, after, edit tx)
   broken = try tx.broken_rule
@@ -267,4 +271,89 @@ test "an animal has at most 100 offers, including one that new settings have can
   expect offer_refusal(edit state, "bo") == "not_first_in_queue"
   expect offer_refusal(edit state, "ann") == "too_many_offers"
   expect state.offers("rex").map(offer => Int(offer.days)) == List.filled_by(100, at => 1 + at % 30)
+}
+
+// Bo has until the end of 5 March.
+fn state_with_offer() -> State {
+  var state = state_with_rex(["bo", "cy"])
+  _ = state.make_offer(staff_on(4), "rex", "bo", 1)
+  state
+}
+
+fn bos_offer() -> Offer { state_with_offer().offers("rex")[0] }
+
+fn state_with_cancelled_offer() -> State {
+  var state = state_with_offer()
+  set_hold_days(edit state, 1)
+  state
+}
+
+fn broken_by_offer(day: Int, before: State, role: Role, offer: Offer) -> Text? {
+  broken_rule_on(day, before, role, state => state.latest_offers.put("rex", offer))
+}
+
+test "staff make an offer, one at a time, where a handover could be" {
+  rule = "staff make an offer, one at a time, where a handover could be"
+  (before, offer) = (state_with_rex(["bo", "cy"]), bos_offer())
+  expect broken_by_offer(4, before, :staff, offer) is none
+  expect broken_by_offer(4, before, each(:adopter, :veterinarian), offer) == rule
+  expect broken_by_offer(3, before, :staff, Offer { ..offer, offered_on: march(3) }) == rule
+  expect broken_by_offer(5, before, :staff, offer) == rule
+  expect broken_by_offer(4, before, :staff, Offer { ..offer, adopter: "cy" }) == rule
+  expect broken_by_offer(4, before, :staff, Offer { ..offer, settings_changes: 1 }) == rule
+  expect broken_by_offer(4, state_with_sick_rex(), :staff, offer) == rule
+  expect broken_by_offer(4, state_with_offer(), :staff, Offer { ..offer, days: 2 }) == rule
+}
+
+test "an offer ends once, and stays on record" {
+  rule = "an offer ends once, and stays on record"
+  (open, cancelled) = (state_with_offer(), state_with_cancelled_offer())
+  left = Offer { ..bos_offer(), ending: :left_queue }
+  var ended = copy open
+  ended.latest_offers.put("rex", left)
+  expect broken_by_offer(4, open, :staff, left) is none
+  expect broken_by_offer(4, open, :staff, Offer { ..left, days: 2 }) == rule
+  expect broken_by_offer(4, cancelled, :staff, left) == rule
+  expect broken_by_offer(4, ended, :staff, Offer { ..left, ending: :collected }) == rule
+  expect broken_by_offer(4, ended, :staff, bos_offer()) == rule
+  expect broken_rule(open, :staff, state => state.latest_offers.remove("rex")) == rule
+
+  var replaced = copy cancelled
+  _ = replaced.make_offer(staff_on(4), "rex", "bo", 1)
+  expect broken_rule(cancelled, :staff, state => state = copy replaced) is none
+  expect broken_rule(replaced, :staff, state => state.earlier_offers.remove(("rex", 0))) == rule
+  number = each(0, 1)
+  expect broken_rule(replaced, :staff, state => state.earlier_offers.put(("rex", number), left))
+    == rule
+}
+
+test "no offer outlasts the adopter's turn, a medical hold or the animal's stay" {
+  var sick = rex(["bo", "cy"]), reclaimed = rex(["bo", "cy"])
+  sick.place_medical_hold(medical_hold("cough"))
+  reclaimed.reclaim("Olga", Moment.epoch(), "sam")
+  changed = each(sick, reclaimed, rex(["cy"]))
+  expect broken_rule(state_with_offer(), :staff, state => state.animals.put("rex", changed))
+    == "no offer outlasts the adopter's turn, a medical hold or the animal's stay"
+  expect broken_rule(state_with_offer(), :staff, state => {
+    _ = state.edit_animal("rex", animal => animal = changed)
+  }) is none
+}
+
+test "only staff record a no-show, and only once the adopter is overdue" {
+  rule = "only staff record a no-show, and only once the adopter is overdue"
+  (day, role) = (each(5, 6), each(Role.all))
+  expected: Text? = if day == 6 and role is :staff { none } else { rule }
+  missed = Offer { ..bos_offer(), ending: :no_show(march(5)) }
+  expect broken_by_offer(day, state_with_offer(), role, missed) == expected
+}
+
+test "a place becomes a no-show only if that adopter's own open offer is overdue" {
+  (day, adopter, is_open) = (each(5, 6), each("bo", "cy"), each(false, true))
+  before = if is_open { state_with_offer() } else { state_with_cancelled_offer() }
+  broken = broken_rule_on(day, before, :staff, state => {
+    _ = state.edit_animal("rex", animal => animal.leave_as_no_show(adopter))
+  })
+
+  rule = "only staff record a no-show, and only once the adopter is overdue"
+  expect broken == if day == 6 and adopter == "bo" and is_open { none } else { rule }
 }
