@@ -3,6 +3,7 @@ import exec
 import io
 import json
 import settings
+import time
 import web
 
 pub const staff_token = "token-for-the-front-desk"
@@ -68,3 +69,20 @@ pub fn call(api: web.Client, method: Str, path: Url, body: Str, status: Int) -> 
 }
 
 pub fn field(body: [u8], name: Str) -> Text { json.parse(body).at(name).text() }
+
+// The slowest calendar to count over opens only on Mondays, and the next of those are
+// closed. Returns the last of them.
+pub fn fill_calendar(staff: web.Client, hold_days: Int, mondays: Int) -> time.Date {
+  closed = ["tuesday", "wednesday", "thursday", "friday", "saturday", "sunday"]
+  shelter =
+    json.object().put("hold_days", hold_days).put("time_zone", "UTC").put("closed_weekdays", closed)
+  _ = call(staff, "PUT", "/shelter", shelter.finish(), 200)
+
+  var monday = time.date(Clock.now()).monday()
+  for _ in 0..mondays {
+    monday = monday.plus_days(7) else panic("that's a date")
+    _ = call(staff, "PUT", "/shelter/days/{monday}", `{"open":false}`, 204)
+  }
+
+  monday
+}

@@ -1,28 +1,9 @@
 // Checks the built server on real sockets and files, with each of its limits reached at once.
 import exec
 import json
-import time
 import unix
 import web
-import ./built_server { call, client, field, staff_token, start, vet_token }
-
-// The slowest calendar to count over opens only on Mondays, and the next 10,000 of those are
-// closed. Returns the last of them.
-fn fill_calendar(staff: web.Client) -> time.Date {
-  closed = ["tuesday", "wednesday", "thursday", "friday", "saturday", "sunday"]
-  shelter =
-    json.object().put("hold_days", 365).put("time_zone", "UTC").put("closed_weekdays", closed)
-  _ = call(staff, "PUT", "/shelter", shelter.finish(), 200)
-
-  var monday = time.date(Clock.now()).monday()
-  for _ in 0..10_000 {
-    monday = monday.plus_days(7) else panic("that's a date")
-    _ = call(staff, "PUT", "/shelter/days/{monday}", `{"open":false}`, 204)
-  }
-
-  _ = call(staff, "PUT", "/shelter/days/2000-01-01", `{"open":false}`, 409)
-  monday
-}
+import ./built_server { call, client, field, fill_calendar, staff_token, start, vet_token }
 
 // Returns the id of the first adopter.
 fn fill_queue(staff: web.Client, animal: Str) -> Text {
@@ -41,7 +22,8 @@ fn fill_queue(staff: web.Client, animal: Str) -> Text {
 fn main() {
   var server = start()
   (staff, vet) = (client(staff_token), client(vet_token))
-  last_closure = fill_calendar(staff)
+  last_closure = fill_calendar(staff, hold_days: 365, mondays: 10_000)
+  _ = call(staff, "PUT", "/shelter/days/2000-01-01", `{"open":false}`, 409)
 
   longest = "🐕".repeat(2_000)
   arrival = json.object().put("description", longest).finish()
