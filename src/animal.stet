@@ -198,7 +198,10 @@ fn Animal.check_adoptable(self, shelter: Shelter, today: Date) {
     == (@departure is none and @has_waited(shelter, today) and @medical_holds.is_empty())
 
   @check_in_care()
-  if today < @release_day(shelter) { fail Refusal.stray_hold }
+  if not hold.is_over(shelter.calendar, @arrived_on, @hold_days(shelter), today) {
+    fail Refusal.stray_hold
+  }
+
   if not @medical_holds.is_empty() { fail Refusal.medical_hold }
 }
 

@@ -57,6 +57,22 @@ pub fn release_day(calendar: Calendar, arrived_on: Date, length: OpenDays) -> Da
   Date.from_day_number(day)
 }
 
+// This stops at today, so it's quick even if the release day is years away.
+pub fn is_over(calendar: Calendar, arrived_on: Date, length: OpenDays, today: Date) -> Bool {
+  claim result == (full_open_days(calendar, arrived_on, today) >= length)
+
+  first = arrived_on.day_number()
+  var counted = 0
+  for day in first + 1..today.day_number() {
+    invariant counted == open_days_between(calendar, first, day) and counted < length
+
+    if calendar.is_open(Date.from_day_number(day)) { counted += 1 }
+    if counted == length { return true }
+  }
+
+  false
+}
+
 fn next_day(day: time.DayNumber) -> time.DayNumber {
   time.DayNumber.of(day + 1)
     else panic("every week has an open day, so a hold ends before the year 10000")

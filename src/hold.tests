@@ -26,3 +26,9 @@ test "the longest hold, with one open day a week, takes 365 weeks" {
   calendar = Calendar([:tuesday, :wednesday, :thursday, :friday, :saturday, :sunday], march(1))
   expect time.days_between(march(1), release_day(calendar, march(1), 365)) == 365 * 7 + 1
 }
+
+test "a hold is over from its release day on" {
+  (calendar, length, today) = (Calendar([:sunday], march(1)), each(1, 3), march(each(3..12)))
+  expect is_over(calendar, march(4), length, today)
+    == (today >= release_day(calendar, march(4), length))
+}
