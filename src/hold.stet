@@ -62,15 +62,16 @@ pub fn is_over(calendar: Calendar, arrived_on: Date, length: OpenDays, today: Da
   claim result == (full_open_days(calendar, arrived_on, today) >= length)
 
   first = arrived_on.day_number()
-  var counted = 0
-  for day in first + 1..today.day_number() {
-    invariant counted == open_days_between(calendar, first, day) and counted < length
+  if today <= arrived_on { return false }
+  var day = next_day(first), counted = 0
+  while counted < length and day < today.day_number() {
+    invariant counted == open_days_between(calendar, first, day) and day <= today.day_number()
 
     if calendar.is_open(Date.from_day_number(day)) { counted += 1 }
-    if counted == length { return true }
+    day = next_day(day)
   }
 
-  false
+  counted >= length
 }
 
 fn next_day(day: time.DayNumber) -> time.DayNumber {

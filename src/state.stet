@@ -116,6 +116,15 @@ pub fn State.collect_by(self, id: Str, animal: Animal, adopter: Str) -> Date? {
 
 // Whether this adopter has an open offer that's overdue.
 fn State.is_late(self, id: Str, adopter: Str, now: Moment) -> Bool {
+  claim result
+    == (@animals.row(id) is some(animal)
+      and @find_shelter() is some(shelter)
+      and @latest_offers.row(id) is some(offer)
+      and offer.adopter == adopter
+      and offer.ending is none
+      and offer.settings_changes == shelter.hold_changes + shelter.zone_changes
+      and offer.has_run_out(animal, shelter, shelter.today(now)))
+
   @animals.get(id) is some(animal)
     and @find_shelter() is some(shelter)
     and @collect_by(id, animal, adopter) is some(collect_by)
@@ -324,8 +333,9 @@ pub State is saved_state.Stored {
     proved require kept_offers
 
     // Otherwise days on which the adopter couldn't collect would count against them.
-    offers_end = animals.all_changes(before.animals, (id, _, now) => {
-      (some(offer), some(animal)) = (after.open_offer(id), now) else return true
+    offers_end = animals.all_changes(before.animals, (id, was, now) => {
+      (some(_), some(animal)) = (was, now) else return true
+      offer = after.open_offer(id) else return true
       animal.departure is none
         and animal.medical_holds.is_empty()
         and animal.queue.first() == offer.adopter
