@@ -1,8 +1,11 @@
 # Notes
 
 ## Open questions
-- Does "the date that I was first given" outlast a cancelled offer? As built it doesn't: each offer
-  has its own, so a new offer for fewer days can end before the cancelled one would have.
+- Should an adopter's search look at medical holds' reasons and owners' names? The ticket for search
+  makes no exception for adopters, but they could then work out both by trying words, which
+  rule 7 forbids. As built, an adopter's search looks only at descriptions.
+- Should a veterinarian's search look at owners' names? As built it does, as that ticket says,
+  though only staff may read a departure.
 
 ## Rules that must always hold
 1. Nobody adopts my lost pet before its hold is over. Only full open days count: never the day it
@@ -24,6 +27,9 @@
 12. An offer never stands in the way of an owner's reclaim, and never lets anyone adopt early or out
     of turn.
 13. No other adopter is told of my offer or my deadline.
+14. When I ring about my lost pet, a search of the animals in care never misses one whose
+    description has all my words.
+15. A search changes nothing, and a list without `q` leaves no animal of its status out.
 
 ## Other rules
 - A hold starts when the arrival is recorded. The machine's clock is trusted, and no arrival is
@@ -58,7 +64,8 @@
 - An offer is `open` until the first of these, and then never changes: `collected` by the handover,
   `no_show`, `left_queue` if the adopter gives up their place or is taken off, or `cancelled` by a
   reclaim, a medical hold or any change of the hold length or time zone. After a cancellation the
-  adopter keeps their place, and staff may offer again.
+  adopter keeps their place, and staff may offer again. Each offer has its own first date, so a new
+  one starts afresh, and may end before the cancelled one would have.
 - An offer that has ended shows the `collect_by` first given, but a no-show shows the one missed.
 - A no-show takes an overdue adopter off the queue. Its refusals are, in order, `reclaimed` or
   `adopted`, `no_offer` and `not_overdue`.
@@ -67,6 +74,13 @@
   place to give up meanwhile.
 - The list of pickups has each adoptable animal that someone is waiting for. Every page but the last
   is full.
+- A search's `q` is split into words at its spaces, and at nothing else. An animal is found if each
+  word lies within its description, the reason of a medical hold that hasn't been lifted, or the
+  name of the owner who reclaimed it. For an adopter, only the description counts. A word may be
+  part of a longer one. A to Z match in either case, and any other character only itself.
+- A search narrows the list that `status` chooses, and only the animals found count toward `limit`.
+  A `q` of over 100 characters gets 400, even if they're all spaces. A shorter one that's empty or
+  only spaces is the same as none.
 - Staff or a veterinarian may place a medical hold. An animal may have several, and each is lifted
   by itself. The waiting period runs on meanwhile.
 - Adopters see that an animal is on a medical hold, and how many are waiting for it.
