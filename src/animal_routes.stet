@@ -7,6 +7,7 @@ import server/verbs { Verbs }
 import ./access { AsStaff, check_role }
 import ./adopter_routes { PageSize }
 import ./animal { Animal, Description, Status }
+import ./search { Search, SearchText }
 import ./shelter { Shelter }
 import ./state { database, State }
 
@@ -58,19 +59,39 @@ fn record_arrival(staff: AsStaff, request: Request, arrival: Arrival) -> Respons
   })
 }
 
-data Wanted is http.Query { status: Status = :in_care, from: Text = "", limit: PageSize = 50 }
+data Wanted is http.Query {
+  status: Status = :in_care,
+  q: SearchText = "",
+  from: Text = "",
+  limit: PageSize = 50,
+}
 
 data AnimalPage { animals: List<AnimalView>, next: Text? }
 AnimalPage is Json { writes_null = true }
 
+pub fn entry(
+  search: Search,
+  id: Str,
+  animal: Animal,
+  shelter: Shelter,
+  today: Date,
+) -> AnimalView? {
+  if search.finds(animal) { view(id, animal, shelter, today) } else { none }
+}
+
 fn list(_: SignedIn<Text>, request: Request, wanted: Wanted) -> AnimalPage {
   now = Clock.now()
+  search = Search(wanted.q)
   database.read(request, state => {
     // No animal can arrive before the shelter is set up.
     shelter = state.find_shelter() else return AnimalPage { animals: [], next: none }
     today = shelter.today(now)
     rows = state.animals.all_with_key(it => it.status, wanted.status.name)
-    page = rows.page(wanted.from, wanted.limit, (id, animal) => view(id, animal, shelter, today))
+    page = rows.page(
+      wanted.from,
+      wanted.limit,
+      (id, animal) => entry(search, id, animal, shelter, today),
+    )
     AnimalPage { animals: page.items, next: page.next }
   })
 }

@@ -1,0 +1,133 @@
+// Searches of the list of animals, on the real server.
+import json
+import server/scenarios { Reply, TestClient, anonymous }
+import ./main
+import ./scenes { join, new_adopter, set_clock, set_up, staff, vet }
+
+with scenarios
+
+const arrivals: List<(Text, Text)> = [
+  ("Rex", "Brown terrier, red collar"),
+  ("Mia", "grey cat, tag says Zoë"),
+  ("Tip", "terrier mix, white and brown"),
+  ("Zed", "black lab, 100% friendly"),
+  ("Pip", "brown rabbit"),
+]
+
+// Returns the new animal's path.
+fn arrive(description: Str) -> Text {
+  arrival = json.object().put("description", description).finish()
+  "/animals/{staff().post("/animals", arrival).text_at("id")}"
+}
+
+// The scene is given each animal's path, by its name.
+fn with_animals(scene: fn(Map<Text, Text>)) {
+  scenarios.run(main.main, settings: scenes.server_settings(), () => {
+    set_up(3)
+    var paths = Map<Text, Text>()
+    for (name, description) in arrivals { paths[name] = arrive(description) }
+
+    scene(paths)
+  })
+}
+
+// The animals on a page, as in "Rex Tip". One that has no name goes by its description.
+fn names(page: Reply) -> Text {
+  expect page.status() == 200
+  var listed = List<Text>()
+  for at in 0..page.int_at("animals.size") {
+    description = page.text_at("animals.{at}.description")
+    listed.push(arrivals.first_where(arrival => arrival.1 == description)?.0 else description)
+  }
+
+  listed.join(" ")
+}
+
+// The animals on a list's only page.
+fn found(by: TestClient, query: Str) -> Text {
+  page = by.get("/animals?{query}")
+  expect page.json_at("next") == "null"
+  names(page)
+}
+
+test "a search finds the animals that have every word, in any order" {
+  with_animals(_ => {
+    for query in ["q=terrier", "q=BROWN%20terr", "q=%20terrier%20%20brown%20terrier"] {
+      expect found(staff(), query) == "Rex Tip"
+    }
+
+    expect found(staff(), "q=brown%20cat") == ""
+  })
+}
+
+test "every role may search, and gets the same entries as without a search" {
+  with_animals(_ => {
+    for caller in [staff(), vet(), new_adopter("ann")] {
+      (brown, all) = (caller.get("/animals?q=brown"), caller.get("/animals"))
+      expect names(brown) == "Rex Tip Pip"
+      for at in 0..3 {
+        expect brown.json_at("animals.{at}") == all.json_at("animals.{at * 2}")
+      }
+    }
+
+    expect anonymous().get("/animals?q=brown").status() == 401
+  })
+}
+
+test "only the animals that are found count toward a page" {
+  with_animals(_ => {
+    first = staff().get("/animals?q=brown&limit=2")
+    expect names(first) == "Rex Tip"
+    expect found(staff(), "q=brown&limit=2&from={first.text_at("next")}") == "Pip"
+    expect found(staff(), "q=rabbit&limit=1") == "Pip"
+    expect found(staff(), "q=terrier&limit=2") == "Rex Tip"
+  })
+}
+
+test "only A to Z match in either case, and no character has a special meaning" {
+  with_animals(_ => {
+    expect found(staff(), "q=%25") == "Zed"
+    expect found(staff(), "q=*") == ""
+    expect found(staff(), "q=b.own") == ""
+    expect found(staff(), "q=ZO%C3%AB") == "Mia"
+    expect found(staff(), "q=ZO%C3%8B") == ""
+    expect found(staff(), "q=zoe") == ""
+  })
+}
+
+test "only a space separates words, and a URL may write it as a plus" {
+  with_animals(_ => {
+    expect found(staff(), "q=rabbit+brown") == "Pip"
+    for between in ["\t", "\n", "\u{a0}", "\u{0}", "+"] {
+      (description, encoded) = ("brown{between}rabbit", between.percent_encode())
+      _ = arrive(description)
+      expect found(staff(), "q=brown{encoded}rabbit") == description
+      expect found(staff(), "q={encoded}") == description
+    }
+  })
+}
+
+test "a search of no words is the plain list, and one of over 100 characters is refused" {
+  with_animals(_ => {
+    plain = staff().get("/animals")
+    expect names(plain) == "Rex Mia Tip Zed Pip"
+    for text in ["", "%20%20", "%20".repeat(100)] {
+      expect staff().get("/animals?q={text}").body == plain.body
+    }
+
+    expect found(staff(), "q={"%C3%AB".repeat(100)}") == ""
+    expect staff().get("/animals?q={"x".repeat(101)}").status() == 400
+    expect staff().get("/animals?q={"%20".repeat(101)}").status() == 400
+  })
+}
+
+test "the other lists ignore a search" {
+  with_animals(paths => {
+    ann = new_adopter("ann")
+    expect join(ann, paths["Rex"]) == 1
+    set_clock("2027-03-05T09:00:00Z")
+    for (caller, list) in [(staff(), "/adopters"), (staff(), "/pickups"), (ann, "/me/places")] {
+      expect caller.get("{list}?q={"x".repeat(101)}").body == caller.get(list).body
+    }
+  })
+}
