@@ -79,9 +79,9 @@ pub fn entry(
   if search.finds(animal) { view(id, animal, shelter, today) } else { none }
 }
 
-fn list(_: SignedIn<Text>, request: Request, wanted: Wanted) -> AnimalPage {
+fn list(caller: SignedIn<Text>, request: Request, wanted: Wanted) -> AnimalPage {
   now = Clock.now()
-  search = Search(wanted.q)
+  search = Search(wanted.q, caller.role)
   database.read(request, state => {
     // No animal can arrive before the shelter is set up.
     shelter = state.find_shelter() else return AnimalPage { animals: [], next: none }

@@ -1,8 +1,8 @@
 // Searches of the list of animals, on the real server.
 import json
-import server/scenarios { Reply, TestClient, anonymous }
+import server/scenarios { Reply, TestClient, anonymous, kill, start }
 import ./main
-import ./scenes { join, new_adopter, set_clock, set_up, staff, vet }
+import ./scenes { hand_over, id_of, join, new_adopter, set_clock, set_up, staff, vet }
 
 with scenarios
 
@@ -129,5 +129,81 @@ test "the other lists ignore a search" {
     for (caller, list) in [(staff(), "/adopters"), (staff(), "/pickups"), (ann, "/me/places")] {
       expect caller.get("{list}?q={"x".repeat(101)}").body == caller.get(list).body
     }
+  })
+}
+
+// ## Medical holds and owners
+
+// Returns the new hold's path.
+fn place_hold(animal: Str, reason: Str) -> Text {
+  placed = vet().post("{animal}/medical-holds", json.object().put("reason", reason).finish())
+  "{animal}/medical-holds/{placed.text_at("id")}"
+}
+
+fn return_to_olga(animal: Str) {
+  expect staff().post("{animal}/reclaim", `{"owner":"Olga Petrov"}`).status() == 200
+}
+
+test "a search finds a medical hold's reason, until the hold is lifted" {
+  with_animals(paths => {
+    hold = place_hold(paths["Tip"], "Kennel cough")
+    expect found(vet(), "q=cough") == "Tip"
+    expect found(staff(), "q=terrier%20kennel") == "Tip"
+    expect found(staff(), "q=cat%20cough") == ""
+    expect found(staff(), "q=brownkennel") == ""
+
+    _ = place_hold(paths["Tip"], "Fleas")
+    expect found(vet(), "q=fleas%20cough") == "Tip"
+    expect found(vet(), "q=coughfleas") == ""
+
+    expect vet().delete(hold).status() == 204
+    expect found(staff(), "q=cough") == ""
+    expect found(staff(), "q=fleas") == "Tip"
+  })
+}
+
+test "a search of the reclaimed animals finds an owner's name" {
+  with_animals(paths => {
+    return_to_olga(paths["Rex"])
+    expect found(staff(), "q=terrier") == "Tip"
+    expect found(staff(), "q=petrov") == ""
+    expect found(staff(), "status=adopted&q=petrov") == ""
+    for _ in 0..2 {
+      expect found(staff(), "status=reclaimed&q=petrov") == "Rex"
+      expect found(staff(), "status=reclaimed&q=olga%20collar") == "Rex"
+      expect found(vet(), "status=reclaimed&q=petrov") == "Rex"
+      kill()
+      start([])
+    }
+  })
+}
+
+test "a medical hold that stood at a reclaim is still found, and an adopter's name never is" {
+  with_animals(paths => {
+    _ = place_hold(paths["Rex"], "Kennel cough")
+    return_to_olga(paths["Rex"])
+    expect found(vet(), "status=reclaimed&q=cough%20olga%20terrier") == "Rex"
+
+    quentin = new_adopter("quentin")
+    expect join(quentin, paths["Pip"]) == 1
+    set_clock("2027-03-05T09:00:00Z")
+    expect hand_over(paths["Pip"], id_of(quentin)).status() == 200
+    expect found(staff(), "status=adopted&q=rabbit") == "Pip"
+    for word in ["quentin", id_of(quentin)] {
+      expect found(staff(), "status=adopted&q={word}") == ""
+    }
+  })
+}
+
+test "an adopter's search looks only at descriptions" {
+  with_animals(paths => {
+    ann = new_adopter("ann")
+    _ = place_hold(paths["Tip"], "Kennel cough")
+    return_to_olga(paths["Rex"])
+    expect found(ann, "q=cough") == ""
+    expect found(ann, "q=terrier%20kennel") == ""
+    expect found(ann, "q=terrier") == "Tip"
+    expect found(ann, "status=reclaimed&q=petrov") == ""
+    expect found(ann, "status=reclaimed&q=collar") == "Rex"
   })
 }

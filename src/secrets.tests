@@ -104,6 +104,7 @@ test "an adopter can't tell an owner's name" {
       () => post_text(staff(), "{rex}/reclaim", "owner", "Wilhelmina"),
     )
 
+    worlds.also_get(["/animals?status=reclaimed&q=olga", "/animals?status=reclaimed&q=dog+w"])
     pry(edit worlds, ann, rex)
   })
 }
@@ -121,6 +122,7 @@ test "an adopter can't tell why an animal is on a medical hold, or who placed it
       () => post_text(staff(), "{rex}/medical-holds", "reason", "kennel cough"),
     )
 
+    worlds.also_get(["/animals?q=fleas", "/animals?q=dog+k"])
     pry(edit worlds, ann, rex)
   })
 }
