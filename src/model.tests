@@ -5,7 +5,7 @@ import time
 import server/scenarios { Reply, TestClient, power_loss, start }
 import ./main
 import ./scenes {
-  hand_over, id_of, make_offer, new_adopter, no_show, put_settings, put_time_zone, reclaim, refusal,
+  hand_over, id_of, make_offer, new_adopter, no_show, put_settings, put_time_zone, refusal,
   set_clock, set_up, staff, vet,
 }
 
@@ -26,13 +26,34 @@ table Zone   | id: Str              | minutes_ahead: Int {
   pago_pago  | "Pacific/Pago_Pago"  | -660
 }
 
+// These are few, so that a search often finds something.
+table Sign | written: Str | folded: Str {
+  small_a  | "a"          | "a"
+  space    | " "          | " "
+  big_z    | "Z"          | "z"
+  big_a    | "A"          | "a"
+  small_z  | "z"          | "z"
+  small_e  | "ë"          | "ë"
+  big_e    | "Ë"          | "Ë"
+  dot      | "."          | "."
+}
+
+type Phrase = List<Sign> where it.size <= 6
+
+fn written(phrase: [Sign]) -> Text { phrase.map(sign => sign.written).join("") }
+
+// A description, a reason or a name can't be blank.
+fn entered(phrase: [Sign]) -> List<Sign> {
+  if phrase.all(sign => sign is :space) { [:dot] } else { copy phrase }
+}
+
 type Action =
   | join(Who)
   | leave(Who)
   | take_off_queue(Who)
-  | place_medical_hold(is_vet: Bool)
+  | place_medical_hold(is_vet: Bool, reason: Phrase)
   | lift_medical_hold(is_vet: Bool)  // the oldest one
-  | reclaim
+  | reclaim(owner: Phrase)
   | hand_over(Who)
   | offer(Who, days: Length)
   | no_show(Who)
@@ -43,7 +64,7 @@ type Event =
   | enter(hold_days: Length, Week, new_zone: Zone?)
   | change_zone(Zone)
   | set_day(DaysAway, is_open: Bool?)  // none puts it back to the usual week
-  | arrive
+  | arrive(description: Phrase)
   | power_loss
 
 // Half of the steps are about one animal, which is named by how many have arrived since.
@@ -84,12 +105,14 @@ fn Week.closed_days(self) -> List<Int> {
 type Promise { who: Int, days: Int, made: Int, shown: Int, outcome: Text = "open" }
 
 type Stray {
+  description: List<Sign>,
   arrived: Int,
   hold_days: Int,
   extra_days: Int = 0,
   queue: List<Int> = [],
-  medical_holds: Int = 0,
+  medical_holds: List<List<Sign>> = [],  // their reasons
   status: Text = "in_care",
+  owner: List<Sign>? = none,
   adopted_by: Int? = none,
   offers: List<Promise> = [],
   no_shows: Set<Int> = Set(),
@@ -170,7 +193,7 @@ fn Model.deadline(self, stray: Stray, who: Int) -> Int? {
 }
 
 fn Model.is_adoptable(self, stray: Stray) -> Bool {
-  stray.status == "in_care" and @today >= @release_day(stray) and stray.medical_holds == 0
+  stray.status == "in_care" and @today >= @release_day(stray) and stray.medical_holds.is_empty()
 }
 
 // Several steps in a row are often about the same animal, since small numbers are the likeliest.
@@ -246,7 +269,11 @@ fn Model.undergo(edit self, event: Event) -> Text {
         @dates[date] = would_be_open
       }
     }
-    :arrive => @strays.push(Stray { arrived: @today, hold_days: @hold_days })
+    :arrive(description) => @strays.push(Stray {
+      description: entered(description),
+      arrived: @today,
+      hold_days: @hold_days,
+    })
     :power_loss => {}
   }
 
@@ -256,7 +283,7 @@ fn Model.undergo(edit self, event: Event) -> Text {
 // Why this adopter can't have it today.
 fn Stray.why_not(self, who: Int, model: Model) -> Text? {
   if model.today < model.release_day(self) { return "409 stray_hold" }
-  if @medical_holds > 0 { return "409 medical_hold" }
+  if @medical_holds.size > 0 { return "409 medical_hold" }
   if @queue.first() != who { "409 not_first_in_queue" } else { none }
 }
 
@@ -272,16 +299,17 @@ fn Stray.apply(edit self, action: Action, model: Model) -> Text {
       _ = @queue.remove(@queue.find(who) else return "404 not_in_queue")
       if @open_offer()?.who == who { @end_offer("left_queue") }
     }
-    :place_medical_hold(_) => {
-      if @medical_holds == 100 { return "409 too_many_medical_holds" }
-      @medical_holds += 1
+    :place_medical_hold(_, reason) => {
+      if @medical_holds.size == 100 { return "409 too_many_medical_holds" }
+      @medical_holds.push(entered(reason))
       @end_offer("cancelled")
     }
     :lift_medical_hold(_) => {
-      if @medical_holds == 0 { return "404 no_such_medical_hold" }
-      @medical_holds -= 1
+      if @medical_holds.is_empty() { return "404 no_such_medical_hold" }
+      _ = @medical_holds.remove(0)
     }
-    :reclaim => {
+    :reclaim(owner) => {
+      @owner = entered(owner)
       @status = "reclaimed"
       @end_offer("cancelled")
     }
@@ -311,6 +339,28 @@ fn Stray.apply(edit self, action: Action, model: Model) -> Text {
   "done"
 }
 
+fn has_word(phrase: [Sign], word: [Sign]) -> Bool {
+  for start in 0..=phrase.size - word.size {
+    if every at in 0..word.size { phrase[start + at].folded == word[at].folded } { return true }
+  }
+
+  false
+}
+
+fn Stray.is_found(self, wanted: [Sign], is_adopter: Bool) -> Bool {
+  var words: List<List<Sign>> = [[]]
+  for sign in wanted {
+    if sign is :space { words.push([]) } else { words[words.size - 1].push(sign) }
+  }
+
+  words.all(word => {
+    if has_word(@description, word) { return true }
+    if is_adopter { return false }
+    @medical_holds.any(reason => has_word(reason, word))
+      or (@owner is some(owner) and has_word(owner, word))
+  })
+}
+
 // ## The server
 
 type Kennel { id: Text, medical_holds: List<Text> = [] }
@@ -322,6 +372,10 @@ const weekdays: List<Text> = [
 
 fn set_clock_to(minute: Int) {
   set_clock(time.format(date_of(0).start_of_day() + 1m * minute))
+}
+
+fn body_with(field: Str, phrase: [Sign]) -> Text {
+  json.object().put(field, written(entered(phrase))).finish()
 }
 
 fn outcome(reply: Reply) -> Text {
@@ -349,9 +403,9 @@ fn Desk.undergo(edit self, event: Event, model: Model) -> Text {
       wanted = is_open else return outcome(staff().delete(path))
       return outcome(staff().put(path, "\{\"open\":{wanted}}"))
     }
-    :arrive => {
+    :arrive(description) => {
       @kennels.push(Kennel {
-        id: staff().post("/animals", `{"description":"a dog"}`).text_at("id"),
+        id: staff().post("/animals", body_with("description", description)).text_at("id"),
       })
     }
     :power_loss => {
@@ -373,8 +427,8 @@ fn Kennel.apply(edit self, action: Action, adopters: [TestClient]) -> Reply {
     :join(who) => adopters[who].put("{path}/place", "")
     :leave(who) => adopters[who].delete("{path}/place")
     :take_off_queue(who) => staff().delete("{path}/queue/{id_of(adopters[who])}")
-    :place_medical_hold(is_vet) => {
-      placed = employee(is_vet).post("{path}/medical-holds", `{"reason":"unwell"}`)
+    :place_medical_hold(is_vet, reason) => {
+      placed = employee(is_vet).post("{path}/medical-holds", body_with("reason", reason))
       if placed.status() == 201 { @medical_holds.push(placed.text_at("id")) }
       placed
     }
@@ -383,7 +437,7 @@ fn Kennel.apply(edit self, action: Action, adopters: [TestClient]) -> Reply {
       if lifted.status() == 204 { _ = @medical_holds.remove(0) }
       lifted
     }
-    :reclaim => reclaim(path)
+    :reclaim(owner) => staff().post("{path}/reclaim", body_with("owner", owner))
     :hand_over(who) => hand_over(path, id_of(adopters[who]))
     :offer(who, days) => make_offer(path, id_of(adopters[who]), days)
     :no_show(who) => no_show(path, id_of(adopters[who]))
@@ -413,11 +467,11 @@ fn check_animal(id: Str, stray: Stray, model: Model) {
   expect shown.text_at("arrived_on") == "{date_of(stray.arrived)}"
   expect shown.json_at("release_on") == if is_here { "\"{date_of(release_day)}\"" } else { "null" }
   expect shown.json_at("adoptable") == "{model.is_adoptable(stray)}"
-  expect shown.json_at("on_medical_hold") == "{stray.medical_holds > 0}"
+  expect shown.json_at("on_medical_hold") == "{stray.medical_holds.size > 0}"
   expect shown.int_at("queue_size") == if is_here { stray.queue.size } else { 0 }
   if not is_here {
     departure = staff().get("/animals/{id}/departure")
-    expect departure.json_at("on_medical_hold") == "{stray.medical_holds > 0}"
+    expect departure.json_at("on_medical_hold") == "{stray.medical_holds.size > 0}"
   }
 }
 
@@ -503,7 +557,7 @@ fn take_action(at: Int, action: Action, edit desk: Desk, edit model: Model) {
 fn adopt_them_all(edit desk: Desk, edit model: Model) {
   for at in 0..model.strays.size {
     if model.strays[at].status != "in_care" { continue }
-    while model.strays[at].medical_holds > 0 {
+    while model.strays[at].medical_holds.size > 0 {
       take_action(at, :lift_medical_hold(true), edit desk, edit model)
     }
 
@@ -535,7 +589,7 @@ fn compare_rounds(first_zone: Zone, first: [Step], second_zone: Zone, second: [S
     var (desk, model) = start_scene(first_zone)
     for (zone, steps) in [(first_zone, first), (second_zone, second)] {
       compare(:happen(:enter(2, Week { open: 0, closed: [6] }, zone)), edit desk, edit model)
-      for _ in 0..2 { compare(:happen(:arrive), edit desk, edit model) }
+      for _ in 0..2 { compare(:happen(:arrive([])), edit desk, edit model) }
 
       for step in steps { compare(step, edit desk, edit model) }
 
@@ -583,9 +637,85 @@ test "the server agrees with the model about offers" (zone: Zone, rounds: Rounds
   set_time_limit(5m)
   scenarios.run(main.main, settings: scenes.server_settings(), () => {
     var (desk, model) = start_scene(zone)
-    compare(:happen(:arrive), edit desk, edit model)
+    compare(:happen(:arrive([])), edit desk, edit model)
     for round in rounds {
       if model.strays[0].status == "in_care" { run_out_offer(round, edit desk, edit model) }
     }
+  })
+}
+
+type PageSize = Int where 1 <= it <= 3
+
+// The ids on all of a search's pages. Each page but the last has to be full.
+fn read_pages(by: TestClient, query: Str, limit: PageSize) -> List<Text> {
+  var ids = List<Text>(), from = ""
+  loop {
+    page = by.get("/animals?{query}&limit={limit}&from={from}")
+    size = page.int_at("animals.size")
+    for at in 0..size { ids.push(page.text_at("animals.{at}.id")) }
+
+    expect size <= limit and (size > 0 or from == "")
+    if page.json_at("next") == "null" { return ids }
+    expect size == limit
+    from = page.text_at("next")
+  }
+}
+
+fn check_search(wanted: [Sign], limit: PageSize, desk: Desk, model: Model) {
+  for (caller, is_adopter) in [(staff(), false), (vet(), false), (desk.adopters[0], true)] {
+    for status in ["in_care", "reclaimed", "adopted"] {
+      var expected = List<Text>()
+      for at, stray in model.strays {
+        if stray.status == status and stray.is_found(wanted, is_adopter) {
+          expected.push(desk.kennels[at].id)
+        }
+      }
+
+      query = "status={status}&q={written(wanted).percent_encode()}"
+      expect read_pages(caller, query, limit) == expected
+    }
+  }
+}
+
+type Phrases = List<Phrase> where it.size <= 3
+type Story { description: Phrase, reasons: Phrases, lifts_one: Bool, owner: Phrase? }
+type Stories = List<Story> where it.size <= 5
+
+// Few generated steps give several animals a reason and an owner, so each story does that for one.
+fn play_story(story: Story, edit desk: Desk, edit model: Model) {
+  var steps: List<Step> = [:happen(:arrive(story.description))]
+  for reason in story.reasons { steps.push(:act(0, :place_medical_hold(true, reason))) }
+
+  if story.lifts_one { steps.push(:act(0, :lift_medical_hold(true))) }
+  if story.owner is some(owner) { steps.push(:act(0, :reclaim(owner))) }
+  for step in steps {
+    expected = model.apply(step)
+    expect desk.apply(step, model) == expected
+  }
+}
+
+test "the server agrees with the model about searches" (
+  stories: Stories,
+  searches: Phrases,
+  limit: PageSize,
+) {
+  set_time_limit(5m)
+  scenarios.run(main.main, settings: scenes.server_settings(), () => {
+    var (desk, model) = start_scene(:utc)
+    var wanted: List<List<Sign>> = searches.map(phrase => copy phrase[..])
+    for story in stories {
+      play_story(story, edit desk, edit model)
+
+      // Each text's own words, along with the description's and then run together with them.
+      for phrase in story.reasons + [story.owner else []] {
+        wanted.push(phrase + [:space] + story.description)
+        wanted.push(story.description + phrase)
+      }
+    }
+
+    for phrase in wanted { check_search(phrase, limit, desk, model) }
+
+    adopt_them_all(edit desk, edit model)
+    for phrase in searches { check_search(phrase, limit, desk, model) }
   })
 }
