@@ -76,6 +76,9 @@ pub fn entry(
   shelter: Shelter,
   today: Date,
 ) -> AnimalView? {
+  claim (result is not none) == search.finds(animal)
+  claim if result is some(shown) { shown == view(id, animal, shelter, today) }
+
   if search.finds(animal) { view(id, animal, shelter, today) } else { none }
 }
 

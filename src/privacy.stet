@@ -5,10 +5,12 @@ import error
 import time { Date }
 import server/http
 import server/saved_state { Tx }
+import ./access { Role }
 import ./animal { Animal }
 import ./animal_routes
 import ./offer { Offer }
 import ./queue_routes
+import ./search { Search, SearchText }
 import ./shelter { Shelter }
 import ./state { State }
 
@@ -100,4 +102,13 @@ pub fn entries_keep_secrets(
   second_place = outcome(() => queue_routes.view(other, id, other.animal(id), viewer))
   spec are_same = identical(first_entry, second_entry) and identical(first_place, second_place)
   proof_only(not look_alike_at(one, other, id, viewer) or are_same)
+}
+
+// It also goes for whether an adopter's search finds an animal, which is all that decides whether
+// `animal_routes.entry` lists it.
+pub proof fn searches_keep_secrets(one: Animal, other: Animal, text: SearchText, viewer: Str) {
+  require look_alike(one, other, viewer)
+
+  claim Search(text, Role.adopter.number).finds(one)
+    == Search(text, Role.adopter.number).finds(other)
 }
