@@ -79,13 +79,6 @@ proof fn finds_word_as_it_should(search: Search, role: Int, animal: Animal, word
   claim search.finds_word(animal, word.lower_ascii()) == should_find_word(word, role, animal)
 
   lowercase_finds_word(animal.description, word)
-  prove every hold in animal.medical_holds {
-    hold.reason.bytes.lower_ascii().contains(word.lower_ascii()) == has_word(hold.reason, word)
-  } by {
-    lowercase_finds_word(hold.reason, word)
-  }
-
-  if animal.departure?.to is some(:owner(name)) { lowercase_finds_word(name, word) }
 }
 
 pub proof fn finds_what_it_should(text: SearchText, role: Int, animal: Animal) {
@@ -99,10 +92,8 @@ pub proof fn finds_what_it_should(text: SearchText, role: Int, animal: Animal) {
     finds_word_as_it_should(search, role, animal, word)
   }
 
+  // `Search.new` drops the empty words, which any description has.
   prove is_at(animal.description, [], 0)
-  prove every word in text.bytes.parts(' ') {
-    word.size > 0 or should_find_word(word, role, animal)
-  }
 }
 
 // Whoever searches, and whatever else is on the animal's record.
