@@ -8,7 +8,7 @@ import server/scenarios {
 }
 import ./scenes {
   hand_over, id_of, join, make_offer, new_adopter, new_animal, no_show, place_medical_hold,
-  put_settings, put_time_zone, reclaim, refusal, set_clock, set_up, staff, vet,
+  put_settings, put_time_zone, reclaim, refusal, release_on, set_clock, set_up, staff, vet,
 }
 
 with scenarios
@@ -101,8 +101,6 @@ test "settings that make no sense are refused" {
 }
 
 // ## Arrivals
-
-fn release_on(animal: Str) -> Text { staff().get(animal).text_at("release_on") }
 
 test "an arrival needs a hold length and a calendar" {
   with_server(() => {

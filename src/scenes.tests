@@ -51,6 +51,8 @@ pub fn new_animal() -> Text {
   "/animals/{staff().post("/animals", `{"description":"a dog"}`).text_at("id")}"
 }
 
+pub fn release_on(animal: Str) -> Text { staff().get(animal).text_at("release_on") }
+
 // Returns the adopter's place in the queue.
 pub fn join(adopter: TestClient, animal: Str) -> Int {
   adopter.put("{animal}/place", "").int_at("place")
