@@ -35,9 +35,22 @@ pub fn Calendar.new(closed: ClosedWeekdays, today: Date) -> Calendar {
   Calendar { weeks: [Week { entered_on: today, closed }] }
 }
 
+fn Calendar.latest_week(self) -> Week { @weeks.last() else panic("a calendar is made with a week") }
+
 pub fn Calendar.closed_weekdays(self) -> List<Weekday> {
-  week = @weeks.last() else panic("a calendar is made with a week")
+  week = @latest_week()
   Weekday.all.filter(weekday => week.closed.has(weekday))
+}
+
+// The saved date, which NOTES.md defines.
+pub fn Calendar.saved_on(self) -> Date { @latest_week().entered_on }
+
+// A new time zone can turn today back by two days, but only the clock can do more. Nobody can then
+// tell when the closed weekdays were really entered.
+pub fn Calendar.clock_went_back(self, today: Date) -> Bool {
+  claim result == (@saved_on().day_number() > today.day_number() + 2)
+
+  time.days_between(today, @saved_on()) > 2
 }
 
 pub fn Calendar.is_open(self, day: Date) -> Bool { @exceptions.get(day) else @is_usually_open(day) }

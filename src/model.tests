@@ -13,6 +13,7 @@ with scenarios
 
 type Who = Int where 0 <= it <= 2
 type Length = Int where 1 <= it <= 3
+type DaysFast = Int where 1 <= it <= 5
 type DaysAway = Int where -2 <= it <= 2
 type Weekday = Int where 0 <= it <= 6               // 0 is Monday
 type Week { open: Weekday, closed: List<Weekday> }  // `open` wins, so that a week has an open day
@@ -60,6 +61,7 @@ type Action =
 
 type Event =
   | pass_days(Length)
+  | put_clock_back(DaysFast)
   | wait_for_midnight(is_minute_early: Bool)
   | enter(hold_days: Length, Week, new_zone: Zone?)
   | change_zone(Zone)
@@ -133,7 +135,8 @@ type Model {
   zone: Zone,
   minute: Int = start_minute,
   today: Int,
-  last_page: Int,  // the latest day that has begun, which is after today if a zone turned that back
+  last_page: Int,  // the latest day that has begun, which is after today if that was turned back
+  saved: Int,      // the saved date
   hold_days: Int = 2,
   closed_weekdays: List<Int> = [6],
   usually_open: Set<Int> = Set(),  // the days that were open by their weekday as they began
@@ -157,6 +160,8 @@ fn Model.turn_page(edit self) {
     @last_page += 1
   }
 }
+
+fn Model.clock_went_back(self) -> Bool { @saved > @today + 2 }
 
 fn Model.has_animals_in_care(self) -> Bool { @strays.any(stray => stray.status == "in_care") }
 
@@ -219,6 +224,10 @@ fn Model.undergo(edit self, event: Event) -> Text {
       @minute += count * minutes_a_day
       @turn_page()
     }
+    :put_clock_back(count) => {
+      @minute = max(@minute - count * minutes_a_day, 3 * minutes_a_day)  // No day is before day 0.
+      @turn_page()
+    }
     :wait_for_midnight(is_minute_early) => {
       var midnight = (@minute + 1).round_up(30)
       while @zone.day_at(midnight) == @today { midnight += 30 }
@@ -237,6 +246,7 @@ fn Model.undergo(edit self, event: Event) -> Text {
       @usually_open.retain(number => number <= today)
       @cut_short.retain(number => number < today)
       @last_page = today
+      @saved = today
 
       if hold_days != @hold_days {
         for edit stray in @strays { stray.end_offer("cancelled") }
@@ -315,6 +325,7 @@ fn Stray.apply(edit self, action: Action, model: Model) -> Text {
     }
     :hand_over(who) => {
       if @why_not(who, model) is some(reason) { return reason }
+      if model.clock_went_back() { return "409 clock_went_back" }
       @status = "adopted"
       @adopted_by = who
       @end_offer("collected")
@@ -323,12 +334,14 @@ fn Stray.apply(edit self, action: Action, model: Model) -> Text {
       if @why_not(who, model) is some(reason) { return reason }
       if @open_offer() is not none { return "409 already_offered" }
       if @offers.size == 100 { return "409 too_many_offers" }
+      if model.clock_went_back() { return "409 clock_went_back" }
       shown = model.last_day_to_collect(self, model.today, days)
       @offers.push(Promise { who, days, made: model.today, shown })
     }
     :no_show(who) => {
       missed = model.deadline(self, who) else return "409 no_offer"
       if model.today <= missed { return "409 not_overdue" }
+      if model.clock_went_back() { return "409 clock_went_back" }
       @offers[@offers.size - 1].shown = missed
       @end_offer("no_show")
       @queue.retain(other => other != who)
@@ -392,7 +405,7 @@ fn Desk.apply(edit self, step: Step, model: Model) -> Text {
 
 fn Desk.undergo(edit self, event: Event, model: Model) -> Text {
   match event {
-    :pass_days(_) | :wait_for_midnight(_) => set_clock_to(model.minute)
+    :pass_days(_) | :put_clock_back(_) | :wait_for_midnight(_) => set_clock_to(model.minute)
     :enter(hold_days, week, new_zone) => {
       closed = week.closed_days().map(weekday => weekdays[weekday])
       return outcome(put_settings(hold_days, closed, (new_zone else model.zone).id))
@@ -564,7 +577,7 @@ fn adopt_them_all(edit desk: Desk, edit model: Model) {
     take_action(at, :join(0), edit desk, edit model)
     var is_minute_early = true
     while model.strays[at].status == "in_care" {
-      if model.today < model.release_day(model.strays[at]) {
+      if model.today < model.release_day(model.strays[at]) or model.clock_went_back() {
         compare(:happen(:wait_for_midnight(is_minute_early)), edit desk, edit model)
         is_minute_early = not is_minute_early
       }
@@ -577,7 +590,7 @@ fn adopt_them_all(edit desk: Desk, edit model: Model) {
 
 fn start_scene(zone: Zone) -> (Desk, Model) {
   today = zone.day_at(start_minute)
-  model = Model { zone, today, last_page: today }
+  model = Model { zone, today, last_page: today, saved: today }
   set_clock_to(model.minute)
   set_up(2, closed: ["sunday"], time_zone: zone.id)
   (Desk { adopters: names.map(name => new_adopter(name)) }, model)
@@ -641,6 +654,33 @@ test "the server agrees with the model about offers" (zone: Zone, rounds: Rounds
     for round in rounds {
       if model.strays[0].status == "in_care" { run_out_offer(round, edit desk, edit model) }
     }
+  })
+}
+
+// Few generated steps put the clock back past a save while an animal is due, so this always does.
+// One animal has an offer that's overdue, and the other has none.
+test "the server agrees with the model once a fast clock is put right" (
+  zone: Zone,
+  days_fast: DaysFast,
+  week: Week,
+  round: Round,
+) {
+  set_time_limit(5m)
+  scenarios.run(main.main, settings: scenes.server_settings(), () => {
+    var (desk, model) = start_scene(zone)
+    var steps = List<Step>()
+    for _ in 0..2 {
+      steps += [:happen(:arrive([])), :act(0, :join(0)), :act(0, :join(1))]
+    }
+
+    steps += [:happen(:pass_days(3)), :happen(:pass_days(3)), :act(0, :offer(0, 1))]
+    steps += List.filled(3 + days_fast, Step.happen(:pass_days(1)))
+    steps += [:happen(:enter(2, week, none)), :happen(:put_clock_back(days_fast))]
+    steps += round.meanwhile
+    steps += [:act(0, :no_show(0)), :act(1, :offer(0, round.days)), :act(1, :hand_over(0))]
+    for step in steps { compare(step, edit desk, edit model) }
+
+    adopt_them_all(edit desk, edit model)
   })
 }
 

@@ -55,6 +55,10 @@ fn State.settings_changes(self) -> Int {
   @shelters.read(shelter_key, shelter => shelter.settings_changes()) else 0
 }
 
+fn State.clock_went_back(self, now: Moment) -> Bool {
+  @shelters.read(shelter_key, it => it.calendar.clock_went_back(it.today(now))) else false
+}
+
 const max_dates = 10_000
 
 // A calendar that was saved with too many dates may still be changed, but may not grow.
@@ -365,6 +369,25 @@ pub State is saved_state.Stored {
       missed_offers and missed_places,
     )
     proved require kept_true_no_shows
+
+    // The calendar may then count days on which the shelter was closed.
+    animals_wait = animals.all_changes(before.animals, (_, was, now) => {
+      animal = now else return true
+      known = was?.no_shows else []
+      (animal.status() is not :adopted and animal.no_shows.all(adopter => known.has(adopter)))
+        or not before.clock_went_back(tx.now)
+    })
+
+    offers_wait = latest_offers.all_changes(before.latest_offers, (_, _, now) => {
+      offer = now else return true
+      offer.ending is some(:left_queue | :cancelled) or not before.clock_went_back(tx.now)
+    })
+
+    kept_clock_is_right = tx.keeps_rule(
+      "there's no adoption, offer or no-show while the saved date is over two days after today",
+      animals_wait and offers_wait,
+    )
+    proved require kept_clock_is_right
 
     // No rule refuses an owner's reclaim, even one that's added above and is only guarded.
     if not tx.skips_proof {

@@ -357,3 +357,30 @@ test "a place becomes a no-show only if that adopter's own open offer is overdue
   rule = "only staff record a no-show, and only once the adopter is overdue"
   expect broken == if day == 6 and adopter == "bo" and is_open { none } else { rule }
 }
+
+fn with_saved_date(day: Int, take state: State) -> State {
+  var shelter = state.shelter()
+  shelter.calendar.set_week([], today: march(day))
+  state.put_shelter(shelter)
+  state
+}
+
+test "there's no adoption, offer or no-show while the saved date is over two days after today" {
+  rule = "there's no adoption, offer or no-show while the saved date is over two days after today"
+  days_ahead = each(0, 1, 2, 3, 20)
+  expected: Text? = if days_ahead > 2 { rule } else { none }
+  due = with_saved_date(4 + days_ahead, state_with_rex(["bo", "cy"]))
+  var adopted = rex(["bo", "cy"])
+  adopted.hand_over("bo", two_day_shelter(), march(4).start_of_day(), "sam")
+  expect broken_rule(due, :staff, state => state.animals.put("rex", adopted)) == expected
+  expect broken_by_offer(4, due, :staff, bos_offer()) == expected
+
+  overdue = with_saved_date(6 + days_ahead, state_with_offer())
+  missed = Offer { ..bos_offer(), ending: :no_show(march(5)) }
+  expect broken_by_offer(6, overdue, :staff, missed) == expected
+  expect broken_rule_on(6, overdue, :staff, state => {
+    _ = state.edit_animal("rex", animal => animal.leave_as_no_show("bo"))
+  }) == expected
+
+  expect broken_rule_on(6, overdue, :staff, state => reclaim_rex(edit state)) is none
+}
