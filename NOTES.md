@@ -30,6 +30,7 @@
 14. When I ring about my lost pet, a search of the animals in care never misses one whose
     description has all my words.
 15. A search changes nothing, and a list without `q` leaves no animal of its status out.
+16. My pet is never handed over while the saved date is over two days after today.
 
 ## Other rules
 - A hold starts when the arrival is recorded. The machine's clock is trusted, and no arrival is
@@ -43,6 +44,10 @@
 - New closed weekdays apply from tomorrow, and leave the past alone. If they close today's weekday,
   today doesn't count either, and is listed as closed. A date that staff have set overrides the
   weekdays, until they undo it.
+- The saved date is the latest date, as the shelter then had it, on which `PUT /shelter` succeeded.
+- While the saved date is over two days after today, a handover, an offer or a no-show that would
+  otherwise succeed gets 409 `clock_went_back`. That doesn't show in `adoptable` or the list of
+  pickups. `PUT /shelter` then makes today the saved date, and its weekdays apply from tomorrow.
 - A new time zone applies at once, so it can turn today's date back or forward. Arrival dates,
   queues, medical holds and the calendar stay as they are. So the day on which the shelter was set
   up still doesn't count, even if a new zone makes it tomorrow.

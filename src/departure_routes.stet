@@ -66,13 +66,15 @@ data Handover is Json { adopter: Text }
 
 fn hand_over(staff: AsStaff, request: Request, id: Str, body: Handover) -> Response {
   database.write(request, staff.caller, (state, tx) => {
-    // Once the holds are over, staff can hand the animal to the first in its queue.
+    // Once the holds are over, staff can hand the animal to the first in its queue, unless the
+    // clock went back.
     claim succeeds
       == (tx.role == Role.staff.number
         and (old state).find_shelter() is some(was)
         and (old state).animals.row(id) is some(animal)
         and animal.is_adoptable(was, was.today(tx.now))
-        and animal.queue.first() == body.adopter)
+        and animal.queue.first() == body.adopter
+        and not was.calendar.clock_went_back(was.today(tx.now)))
     claim if succeeds {
       result.status == 200 and state.animals.row(id)?.departure?.to == :adopter(body.adopter)
     }
@@ -83,6 +85,7 @@ fn hand_over(staff: AsStaff, request: Request, id: Str, body: Handover) -> Respo
       animal.hand_over(body.adopter, shelter, tx.now, tx.user_id)
     })
 
+    state.check_clock(tx.now)
     http.json_of(200, view(state, adopted))
   })
 }

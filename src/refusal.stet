@@ -15,6 +15,7 @@ pub type Refusal =
   | too_many_offers
   | no_offer
   | not_overdue
+  | clock_went_back
 
 pub fn Refusal.error(self) -> error.Error {
   match self {
@@ -31,5 +32,9 @@ pub fn Refusal.error(self) -> error.Error {
     :too_many_offers => error.conflict("This animal has had too many offers.", code: "{self}")
     :no_offer => error.conflict("The adopter has no open offer for this animal.", code: "{self}")
     :not_overdue => error.conflict("The adopter still has time to collect.", code: "{self}")
+    :clock_went_back => error.conflict(
+      "The settings were saved on a date over two days after today, so check the clock, save the settings again, and close any past dates that were missed.",
+      code: "{self}",
+    )
   }
 }

@@ -59,6 +59,11 @@ fn State.clock_went_back(self, now: Moment) -> Bool {
   @shelters.read(shelter_key, it => it.calendar.clock_went_back(it.today(now))) else false
 }
 
+// Call this after the other checks, since their refusals come first.
+pub fn State.check_clock(self, now: Moment) {
+  if @clock_went_back(now) { fail Refusal.clock_went_back.error() }
+}
+
 const max_dates = 10_000
 
 // A calendar that was saved with too many dates may still be changed, but may not grow.
@@ -154,6 +159,7 @@ pub fn State.make_offer(edit self, tx: Tx, id: Str, adopter: Str, days: OfferDay
     @earlier_offers.insert((id, number), last.as_replaced())
   }
 
+  @check_clock(tx.now)
   @latest_offers.put(id, offer)
   offer
 }
@@ -167,6 +173,7 @@ pub fn State.record_no_show(edit self, tx: Tx, id: Str, adopter: Str) -> Offer {
   shelter = @shelter()
   collect_by = offer.collect_by(animal, shelter)
   if not is_overdue(collect_by, shelter.today(tx.now)) { fail Refusal.not_overdue.error() }
+  @check_clock(tx.now)
 
   missed = Offer { ..offer, ending: :no_show(collect_by) }
   @latest_offers.put(id, missed)
