@@ -2,8 +2,8 @@
 import server/scenarios { kill, start }
 import ./main
 import ./scenes {
-  hand_over, id_of, join, make_offer, new_adopter, new_animal, no_show, put_settings, reclaim,
-  refusal, release_on, set_clock, staff, vet,
+  hand_over, id_of, join, make_offer, new_adopter, new_animal, no_show, put_time_zone, put_settings,
+  reclaim, refusal, release_on, set_clock, staff, vet,
 }
 
 with scenarios
@@ -91,5 +91,77 @@ test "saving again mends a shelter that was set up while the clock was fast" {
     expect release_on(rex) == "2028-03-03"
     save(["saturday", "sunday"])
     expect release_on(rex) == "2027-03-09"
+  })
+}
+
+// ## A time zone that turned today back
+
+fn move_to(time_zone: Str) { expect put_time_zone(time_zone).status() == 200 }
+
+test "saving again doesn't make the day of setting up count" {
+  with_server(() => {
+    set_clock("2027-03-02T01:00:00Z")
+    save()
+    if each(false, true) { save([], "America/Chicago") } else { move_to("America/Chicago") }
+    (rex, ann) = rex_and_ann()
+    expect release_on(rex) == "2027-03-04"
+    save([], "America/Chicago")
+    expect release_on(rex) == "2027-03-04"
+    save(["sunday"], "America/Chicago")
+    expect release_on(rex) == "2027-03-04"
+
+    set_clock("2027-03-04T05:59:00Z")
+    expect refusal(hand_over(rex, ann)) == "409 stray_hold"
+    set_clock("2027-03-04T06:00:00Z")
+    expect hand_over(rex, ann).status() == 200
+  })
+}
+
+test "saving again leaves the saved date closed, but staff may open it by date" {
+  with_server(() => {
+    save(["tuesday"])
+    set_clock("2027-06-01T01:00:00Z")
+    save()
+    move_to("America/Chicago")
+    (rex, _) = rex_and_ann()
+    expect release_on(rex) == "2027-06-03"
+    for _ in 0..2 {
+      save([], "America/Chicago")
+      kill()
+      start([])
+      expect release_on(rex) == "2027-06-03"
+    }
+
+    expect staff().get("/shelter").json_at("days") == "[]"
+    expect staff().put("/shelter/days/2027-06-01", `{"open":true}`).status() == 204
+    expect release_on(rex) == "2027-06-02"
+  })
+}
+
+test "saving still closes the saved date, if it closes that weekday" {
+  with_server(() => {
+    save()
+    set_clock("2027-06-01T01:00:00Z")
+    save(["sunday"])
+    move_to("America/Chicago")
+    (rex, _) = rex_and_ann()
+    expect release_on(rex) == "2027-06-02"
+    save(["tuesday"], "America/Chicago")
+    expect release_on(rex) == "2027-06-03"
+    save([], "America/Chicago")
+    expect release_on(rex) == "2027-06-03"
+  })
+}
+
+test "zones that turn today back by two days don't stop a handover" {
+  with_server(() => {
+    set_clock("2027-03-01T10:00:00Z")
+    save([], "Pacific/Kiritimati")
+    (rex, ann) = rex_and_ann()
+    set_clock("2027-03-15T10:30:00Z")
+    expect put_settings(1, ["sunday"], "Pacific/Kiritimati").text_at("today") == "2027-03-16"
+    move_to("UTC")
+    expect put_time_zone("Pacific/Pago_Pago").text_at("today") == "2027-03-14"
+    expect hand_over(rex, ann).status() == 200
   })
 }
