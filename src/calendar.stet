@@ -42,6 +42,11 @@ pub fn Calendar.closed_weekdays(self) -> List<Weekday> {
   Weekday.all.filter(weekday => week.closed.has(weekday))
 }
 
+pub spec fn Calendar.has_week(self, closed: [Weekday]) -> Bool {
+  @weeks.last() is some(week)
+    and every weekday: Weekday { closed.has(weekday) == week.closed.has(weekday) }
+}
+
 // The saved date, which NOTES.md defines.
 pub fn Calendar.saved_on(self) -> Date { @latest_week().entered_on }
 
@@ -102,6 +107,11 @@ pub fn Calendar.set_week(edit self, closed: ClosedWeekdays, today: Date) {
       @is_open(day) == ((old @exceptions).get(day) else is_weekday_open)
     }
   }
+
+  // Unless the clock went back, the saved date doesn't either, and no day up to it is opened.
+  claim @saved_on()
+    == if (old self).clock_went_back(today) { today } else { max(today, (old self).saved_on()) }
+  claim opens_no_begun_day(old self, self, @saved_on())
 
   week = Week { entered_on: today, closed }
   if @is_usually_open(today) and not week.opens(today) and not @exceptions.has(today) {

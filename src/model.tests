@@ -241,12 +241,17 @@ fn Model.undergo(edit self, event: Event) -> Text {
       @zone = zone
       @turn_page()
 
-      // The new week applies from tomorrow, even if that had begun in another zone.
+      // The new week applies from tomorrow, even if that had begun in another zone. But up to the
+      // saved date, it only closes days.
       today = @today
-      @usually_open.retain(number => number <= today)
+      saved = if @saved - today is 1 | 2 { @saved } else { today }
+      @usually_open.retain(number => {
+        number <= today or (number <= saved and not week.closed_days().has(number % 7))
+      })
+
       @cut_short.retain(number => number < today)
-      @last_page = today
-      @saved = today
+      @last_page = saved
+      @saved = saved
 
       if hold_days != @hold_days {
         for edit stray in @strays { stray.end_offer("cancelled") }
@@ -679,6 +684,40 @@ test "the server agrees with the model once a fast clock is put right" (
     steps += round.meanwhile
     steps += [:act(0, :no_show(0)), :act(1, :offer(0, round.days)), :act(1, :hand_over(0))]
     for step in steps { compare(step, edit desk, edit model) }
+
+    adopt_them_all(edit desk, edit model)
+  })
+}
+
+type Save { new_week: Week?, meanwhile: List<Event> } where meanwhile.size <= 2
+type Saves = List<Save> where 1 <= it.size <= 4
+
+// Few generated steps save on both sides of a zone that turns today back. Kiritimati's days begin
+// first, so at its midnight every other zone does that, by one day or two.
+test "the server agrees with the model about saving after today was turned back" (
+  weekday: Weekday,
+  earlier_week: Week,
+  saved_week: Week,
+  zone: Zone,
+  moves_by_saving: Bool,
+  saves: Saves,
+) {
+  set_time_limit(5m)
+  scenarios.run(main.main, settings: scenes.server_settings(), () => {
+    var (desk, model) = start_scene(:kiritimati)
+    var events: List<Event> = [:enter(2, earlier_week, none)]
+    events += List.filled(weekday + 1, Event.wait_for_midnight(false))
+    events.push(:enter(2, saved_week, none))
+    events.push(if moves_by_saving { :enter(2, saved_week, zone) } else { :change_zone(zone) })
+    events.push(:arrive([]))
+    var week = copy saved_week
+    for save in saves {
+      week = save.new_week else week
+      events.push(:enter(2, week, none))
+      events += save.meanwhile
+    }
+
+    for event in events { compare(:happen(event), edit desk, edit model) }
 
     adopt_them_all(edit desk, edit model)
   })

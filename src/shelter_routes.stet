@@ -5,7 +5,9 @@ import time { Date }
 import server/http { Request, Response, SignedIn }
 import server/verbs { Verbs }
 import ./access { AsStaff, check_role }
+import ./animal { Animal }
 import ./calendar { Calendar, ClosedWeekdays, DayHasBegun, Weekday }
+import ./hold
 import ./shelter { HoldDays, local_date, Shelter, ZoneName }
 import ./state { database }
 import ./urgent
@@ -47,6 +49,28 @@ fn show(_: SignedIn<Text>, request: Request) -> ShelterView {
 
 data Settings is Json { hold_days: HoldDays, time_zone: ZoneName, closed_weekdays: ClosedWeekdays }
 
+spec fn Settings.are_those_of(self, shelter: Shelter) -> Bool {
+  @hold_days == shelter.hold_days
+    and @time_zone == shelter.time_zone
+    and shelter.calendar.has_week(@closed_weekdays)
+}
+
+// `today` is the date in these settings' time zone.
+fn Settings.apply_to(self, edit shelter: Shelter, today: Date) {
+  // Unless the clock went back, saving the same settings again never ends my pet's hold sooner.
+  claim if @are_those_of(old shelter) and not (old shelter).calendar.clock_went_back(today) {
+    every pet: Animal, day: Date {
+      if pet.has_waited(shelter, day) { pet.has_waited(old shelter, day) }
+    }
+  }
+
+  spec earlier = shelter.calendar
+  shelter.set_hold_days(@hold_days)
+  shelter.set_time_zone(@time_zone)
+  shelter.calendar.set_week(@closed_weekdays, today)
+  proof hold.closing_days_counts_no_more(earlier, shelter.calendar)
+}
+
 fn set_up(staff: AsStaff, request: Request, settings: Settings) -> Response {
   urgent.write(:shelter, request, staff.caller, (state, tx) => {
     // A slip in the time zone lengthens no hold.
@@ -69,9 +93,7 @@ fn set_up(staff: AsStaff, request: Request, settings: Settings) -> Response {
       calendar: Calendar(settings.closed_weekdays, today),
     }
 
-    shelter.set_hold_days(settings.hold_days)
-    shelter.set_time_zone(settings.time_zone)
-    shelter.calendar.set_week(settings.closed_weekdays, today)
+    settings.apply_to(edit shelter, today)
     state.put_shelter(shelter)
     http.json_of(200, view(shelter, tx.now))
   })
