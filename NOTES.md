@@ -31,6 +31,7 @@
     description has all my words.
 15. A search changes nothing, and a list without `q` leaves no animal of its status out.
 16. My pet is never handed over while the saved date is over two days after today.
+17. Unless the clock has gone back, saving the same settings again never ends my pet's hold sooner.
 
 ## Other rules
 - A hold starts when the arrival is recorded. The machine's clock is trusted, and no arrival is
@@ -48,6 +49,10 @@
 - While the saved date is over two days after today, a handover, an offer or a no-show that would
   otherwise succeed gets 409 `clock_went_back`. That doesn't show in `adoptable` or the list of
   pickups. `PUT /shelter` then makes today the saved date, and its weekdays apply from tomorrow.
+- While the saved date is one or two days after today, `PUT /shelter` leaves it as it is, and opens
+  no day up to and including it. It still closes those, from today on, whose weekday it closes. Staff
+  may still open one by date, if it's after today. In both of these rules, a `PUT /shelter` goes by
+  today in the zone that it sends.
 - A new time zone applies at once, so it can turn today's date back or forward. Arrival dates,
   queues, medical holds and the calendar stay as they are. So the day on which the shelter was set
   up still doesn't count, even if a new zone makes it tomorrow.

@@ -10,12 +10,24 @@ pub type ClosedWeekdays = List<Weekday>
   where Weekday.all.any(weekday => not it.has(weekday)), "must leave a day open"
 
 // The usual week on the days after `entered_on`, until another is entered.
-data Week { entered_on: Date, closed: ClosedWeekdays }
+type Week {
+  entered_on: Date,
+  closed: ClosedWeekdays,
+  // If today had been turned back, these are the saved date and the closed days up to it.
+  later_saved_on: Date? = none,
+  kept_closed: List<Date> = [],
+}
+  claim @entered_on <= (@later_saved_on else @entered_on)
+  claim every day in @kept_closed { day <= (@later_saved_on else @entered_on) }
+
+pub Week is store.Row
 
 fn Week.opens(self, day: Date) -> Bool {
-  claim result == every weekday in @closed { Int(weekday) + 1 != day.weekday() }
+  claim result
+    == (not @kept_closed.has(day)
+      and every weekday in @closed { Int(weekday) + 1 != day.weekday() })
 
-  not @closed.has(Weekday.all[day.weekday() - 1])
+  not @kept_closed.has(day) and not @closed.has(Weekday.all[day.weekday() - 1])
 }
 
 pub type Calendar {
@@ -48,7 +60,10 @@ pub spec fn Calendar.has_week(self, closed: [Weekday]) -> Bool {
 }
 
 // The saved date, which NOTES.md defines.
-pub fn Calendar.saved_on(self) -> Date { @latest_week().entered_on }
+pub fn Calendar.saved_on(self) -> Date {
+  week = @latest_week()
+  week.later_saved_on else week.entered_on
+}
 
 // A new time zone can turn today back by two days, but only the clock can do more. Nobody can then
 // tell when the closed weekdays were really entered.
@@ -95,6 +110,7 @@ pub fn Calendar.keeps_begun_days_closed(self, before: Calendar, today: Date) -> 
 }
 
 // The new week applies from tomorrow. But if it closes today's weekday, today isn't a full day.
+// The days up to the saved date have begun in some time zone, so it opens none of those.
 pub fn Calendar.set_week(edit self, closed: ClosedWeekdays, today: Date) {
   claim opens_no_begun_day(old self, self, today)
   claim every day: Date {
@@ -104,7 +120,8 @@ pub fn Calendar.set_week(edit self, closed: ClosedWeekdays, today: Date) {
   claim every day: Date {
     if day > today {
       is_weekday_open = every weekday in closed { Int(weekday) + 1 != day.weekday() }
-      @is_open(day) == ((old @exceptions).get(day) else is_weekday_open)
+      may_be_open = day > @saved_on() or (old self).is_usually_open(day)
+      @is_open(day) == ((old @exceptions).get(day) else (is_weekday_open and may_be_open))
     }
   }
 
@@ -113,7 +130,16 @@ pub fn Calendar.set_week(edit self, closed: ClosedWeekdays, today: Date) {
     == if (old self).clock_went_back(today) { today } else { max(today, (old self).saved_on()) }
   claim opens_no_begun_day(old self, self, @saved_on())
 
-  week = Week { entered_on: today, closed }
+  var week = Week { entered_on: today, closed }
+  saved_on = @saved_on()
+  if saved_on > today and not @clock_went_back(today) {
+    week = Week {
+      ..week,
+      later_saved_on: saved_on,
+      kept_closed: today.through(saved_on).filter(day => not @is_usually_open(day)),
+    }
+  }
+
   if @is_usually_open(today) and not week.opens(today) and not @exceptions.has(today) {
     @exceptions[today] = false
   }

@@ -69,3 +69,15 @@ test "putting today back to the usual week doesn't count it, if today's new week
   calendar.set_exception(march(3), none, today: march(each(3, 4)))
   expect closed_days(calendar) == [3, 10]
 }
+
+test "a new week opens no day up to the saved date, unless that's over two days off" {
+  var calendar = Calendar([:wednesday, :thursday], march(1))
+  calendar.set_week([], today: march(4))
+  for today in [3, 2, 3] {
+    calendar.set_week([], today: march(today))
+    expect closed_days(calendar) == [3, 4] and calendar.saved_on() == march(4)
+  }
+
+  calendar.set_week([], today: march(1))
+  expect closed_days(calendar) == [] and calendar.saved_on() == march(1)
+}

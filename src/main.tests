@@ -588,6 +588,16 @@ test "data from before zone changes were counted opens as it was" {
   })
 }
 
+test "data from an earlier release has its saved date" {
+  with_data(old_data, () => {
+    set_clock("2027-01-05T12:00:00Z")
+    rex = new_animal()
+    expect release_on(rex) == "2027-01-10"
+    set_up(3, closed: ["sunday"])
+    expect release_on(rex) == "2027-01-10"
+  })
+}
+
 // The release before offers saved this on 2026-12-07, with a hold of 3 days, Sundays closed and one
 // change of zone, to UTC. Then 40 animals arrived, and Ann and Bo joined the first one's queue.
 const data_before_offers = embed "../test/data_before_offers/"
