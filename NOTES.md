@@ -32,6 +32,7 @@
 15. A search changes nothing, and a list without `q` leaves no animal of its status out.
 16. My pet is never handed over while the saved date is over two days after today.
 17. Unless the clock has gone back, saving the same settings again never ends my pet's hold sooner.
+18. However many adopters leave their queues, my reclaim is still taken.
 
 ## Other rules
 - A hold starts when the arrival is recorded. The machine's clock is trusted, and no arrival is
@@ -108,3 +109,8 @@
   zone. One that adds over about 1 KB still gets 507 `memory`. Its message says that nothing was
   recorded, that the animal may still be handed over, and how to send it again in a shorter form.
   Open offers make no difference to what it takes. README.md gives the limit on huge records.
+- While memory is short, giving up a place or taking someone off a queue gets 507 `memory` if it has
+  a new `Idempotency-Key` and would otherwise succeed. Nothing changes, and it works without the
+  key. An adopter's request to leave that has a key doesn't count toward their 1,000 meanwhile.
+- Thousands of reclaims or medical holds can use up the room that's kept for them, and then get 507
+  too. `/healthz` doesn't show that. README.md gives the numbers, and the limit on writes at once.

@@ -6,6 +6,7 @@ import web
 import ./built_server {
   call, client, field, list_animals, save_due_animals, send, staff_token, start, vet_token,
 }
+import ./full_server { new_adopter, new_animals }
 
 // Starts a server with 32 MB and its own data, and sets its shelter up.
 fn start_small(folder: Str) -> exec.Child {
@@ -169,6 +170,55 @@ fn explain_refusals_when_memory_is_full() {
   _ = exec.stop(server, :kill, 0s)
 }
 
+// Sends a removal with a key, and again without it if it's refused. Returns whether it was.
+fn remove(api: web.Client, path: Url, key: Str) -> Bool {
+  response = send(api, "DELETE", path, "", key)
+  if response.status == 204 { return false }
+  if response.status != 507
+      or field(response.body, "error") != "memory"
+      or not field(response.body, "message").contains("without an Idempotency-Key") {
+    panic("a removal got {response.status}, and not 507 with advice")
+  }
+
+  // This would get 404 if the refusal had given up the place.
+  _ = call(api, "DELETE", path, "", 204)
+  true
+}
+
+fn refuse_keys_of_removals_when_memory_is_full() {
+  server = start_small("removals")
+  (staff, animals) = (client(staff_token), new_animals(500))
+  (ann, bo) = (new_adopter(animals), new_adopter(animals))
+
+  // Keys are taken for as long as arrivals are, give or take a hundredth of the memory.
+  arrival = json.object().put("description", "🐕".repeat(2_000)).finish()
+  var at = 0
+  while not remove(staff, "/animals/{animals[at]}/queue/{bo.id}", "bo-{at}") {
+    for _ in 0..10 { _ = send(staff, "POST", "/animals", arrival) }
+
+    at += 1
+  }
+
+  if fill_memory(staff).size > 40 { panic("a key was refused before memory was short") }
+
+  first: Url = "/animals/{animals[0]}/queue/{bo.id}"
+  if send(staff, "DELETE", first, "", key: "bo-0").status != 204 { panic("a repeat was refused") }
+  if send(staff, "DELETE", first, "", key: "new").status != 404 { panic("Bo left a queue twice") }
+
+  // Ann has 500 of her 1,000 writes left, so a refusal mustn't count as one.
+  var refusals = 0
+  for animal in animals {
+    _ = fill_memory(staff)
+    if remove(client(ann.token), "/animals/{animal}/place", animal) { refusals += 1 }
+  }
+
+  if refusals == 0 { panic("a full server kept every key") }
+  one_more = send(client(ann.token), "DELETE", "/animals/{animals[0]}/place", "", key: "new")
+  if one_more.status != 429 { panic("an adopter got past their limit") }
+
+  _ = exec.stop(server, :kill, 0s)
+}
+
 // The store keeps each Idempotency-Key for a day, even if its write changed nothing.
 fn take_arrivals_after_an_adopter_floods_the_server() {
   server = start_small("flooded")
@@ -192,5 +242,6 @@ fn main() {
   end_offers_when_memory_is_full(10, is_new_zone: true, more_animals: 5_000)
   end_offers_when_memory_is_full(100, is_new_zone: false)
   explain_refusals_when_memory_is_full()
+  refuse_keys_of_removals_when_memory_is_full()
   take_arrivals_after_an_adopter_floods_the_server()
 }
