@@ -1,4 +1,4 @@
-// Scenes in which the settings were saved on a date that's now after today.
+// Scenes in which the settings were saved on a date that's now after today, or were saved too late.
 import server/scenarios { kill, start }
 import ./main
 import ./scenes {
@@ -163,5 +163,25 @@ test "zones that turn today back by two days don't stop a handover" {
     move_to("UTC")
     expect put_time_zone("Pacific/Pago_Pago").text_at("today") == "2027-03-14"
     expect hand_over(rex, ann).status() == 200
+  })
+}
+
+// ## Weekdays that were left out
+
+test "a weekend that was left out counts until staff close its dates" {
+  with_server(() => {
+    scenes.set_up(2)
+    set_clock("2027-03-05T10:00:00Z")
+    (rex, ann) = rex_and_ann()
+    set_clock("2027-03-08T09:00:00Z")
+    scenes.set_up(2, closed: ["saturday", "sunday"])
+    expect release_on(rex) == "2027-03-08"
+
+    for date in ["2027-03-06", "2027-03-07"] {
+      expect staff().put("/shelter/days/{date}", `{"open":false}`).status() == 204
+    }
+
+    expect release_on(rex) == "2027-03-10"
+    expect refusal(hand_over(rex, ann)) == "409 stray_hold"
   })
 }
