@@ -1,12 +1,5 @@
 # Notes
 
-## Open questions
-- Should an adopter's search look at medical holds' reasons and owners' names? The ticket for search
-  makes no exception for adopters, but they could then work out both by trying words, which
-  rule 7 forbids. As built, an adopter's search looks only at descriptions.
-- Should a veterinarian's search look at owners' names? As built it does, as that ticket says,
-  though only staff may read a departure.
-
 ## Rules that must always hold
 1. Nobody adopts my lost pet before its hold is over. Only full open days count: never the day it
    arrived, a closed day, or a day that hasn't ended.
@@ -87,8 +80,9 @@
   is full.
 - A search's `q` is split into words at its spaces, and at nothing else. An animal is found if each
   word lies within its description, the reason of a medical hold that hasn't been lifted, or the
-  name of the owner who reclaimed it. For an adopter, only the description counts. A word may be
-  part of a longer one. A to Z match in either case, and any other character only itself.
+  name of the owner who reclaimed it. Staff and veterinarians search all three, but for an adopter
+  only the description counts. A word may be part of a longer one. A to Z match in either case, and
+  any other character only itself.
 - A search narrows the list that `status` chooses, and only the animals found count toward `limit`.
   A `q` of over 100 characters gets 400, even if they're all spaces. A shorter one that's empty or
   only spaces is the same as none.
