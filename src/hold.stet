@@ -40,34 +40,12 @@ pub proof fn closing_days_counts_no_more(before: Calendar, after: Calendar) {
       open_days_between(after, first, last) <= open_days_between(before, first, last)
     }
   }
-
-  if opens_no_day(before, after) {
-    prove every first: time.DayNumber, last: time.DayNumber {
-      open_days_between(after, first, last) <= open_days_between(before, first, last)
-    } by {
-      counts_no_more_between(before, after, first, last)
-    }
-  }
 }
 
 spec fn opens_no_day(before: Calendar, after: Calendar) -> Bool {
   every day: Date {
     if after.is_open(day) { before.is_open(day) }
   }
-}
-
-proof fn counts_no_more_between(
-  before: Calendar,
-  after: Calendar,
-  first: time.DayNumber,
-  last: time.DayNumber,
-) {
-  require opens_no_day(before, after)
-  decreases last - first
-
-  claim open_days_between(after, first, last) <= open_days_between(before, first, last)
-
-  if last - 1 > first { counts_no_more_between(before, after, first, last - 1) }
 }
 
 // Returns the first day on which the animal may be adopted.
