@@ -1,31 +1,28 @@
 # Notes
 
 ## Rules that must always hold
-1. Nobody adopts my lost pet before its hold is over. Only full open days count: never the day it
-   arrived, a closed day, or a day that hasn't ended.
-2. While my pet is there, I can reclaim it, whatever holds it has. If my reclaim is recorded before
-   a handover, I get my pet back, whoever is in the queue.
-3. An animal goes to the earliest adopter still waiting. Nobody who joined after me gets ahead.
+1. Nobody adopts my lost pet before its hold is over, even with an offer. Only full open days count:
+   never the day it arrived, a closed day, or a day that hasn't ended.
+2. While my pet is there, I can reclaim it, whatever holds or offers it has, and however many
+   adopters leave their queues. If my reclaim is recorded before a handover, I get my pet back,
+   whoever is in the queue.
+3. An animal goes to the earliest adopter still waiting. Nobody who joined after me gets ahead, even
+   with an offer.
 4. An animal leaves once, with one person, and that record never changes.
 5. An animal on a medical hold isn't adopted, and only a veterinarian lifts that hold, however much
    time has passed.
-6. Other adopters can't see who I am, or give up my place.
+6. Other adopters can't give up my place, or see who I am, my offer or my deadline.
 7. No adopter learns an owner's name, or why an animal is on a medical hold.
 8. A closed day is never opened if it's today or earlier in the shelter's time zone.
-9. A change of time zone never makes my pet's hold end at an earlier moment.
-10. The time zone never changes while an animal is in care without adding an open day to that
-    animal's hold.
-11. I'm never recorded as a no-show until the date that I was first given has ended, and I've had
+9. Each change of time zone while my pet is in care adds an open day to its hold, and never makes
+   that hold end at an earlier moment.
+10. I'm never recorded as a no-show until the date that I was first given has ended, and I've had
     all my full open days to collect.
-12. An offer never stands in the way of an owner's reclaim, and never lets anyone adopt early or out
-    of turn.
-13. No other adopter is told of my offer or my deadline.
-14. When I ring about my lost pet, a search of the animals in care never misses one whose
-    description has all my words.
-15. A search changes nothing, and a list without `q` leaves no animal of its status out.
-16. My pet is never handed over while the saved date is over two days after today.
-17. Unless the clock has gone back, saving the same settings again never ends my pet's hold sooner.
-18. However many adopters leave their queues, my reclaim is still taken.
+11. When I ring about my lost pet, a search of the animals in care never misses one whose
+    description has all my words. With no words, a list has every animal of its status. A search
+    changes nothing.
+12. My pet is never handed over while the saved date is over two days after today.
+13. Unless the clock has gone back, saving the same settings again never ends my pet's hold sooner.
 
 ## Other rules
 - A hold starts when the arrival is recorded. The machine's clock is trusted, and no arrival is
