@@ -1,4 +1,5 @@
 // These tests run the real server on a simulated network, disk and clock.
+import json
 import tasks
 import server/access_test { Customer }
 import server/request_search
@@ -61,6 +62,36 @@ test "the server won't start if one token is both staff's and a veterinarian's" 
   settings = ["STAFF_TOKENS=sam:one-token-for-two-roles", "VET_TOKENS=val:one-token-for-two-roles"]
   scenarios.run(main, autostart: false, settings: settings, () => {
     expect start_command("").wait_for_exit(10s) == 2
+  })
+}
+
+test "one name in both settings is two callers" {
+  settings = ["STAFF_TOKENS=sam:[REDACTED]", "VET_TOKENS=sam:[REDACTED]"]
+  scenarios.run(main, settings: settings, () => {
+    at_desk = anonymous().with_header("authorization", "Bearer [REDACTED]")
+    as_vet = anonymous().with_header("authorization", "Bearer [REDACTED]")
+    shelter = `{"hold_days":1,"time_zone":"UTC","closed_weekdays":[]}`
+    expect at_desk.put("/shelter", shelter).status() == 200
+    rex = at_desk.post("/animals", `{"description":"a dog"}`).text_at("id")
+    holds = [at_desk, as_vet].map(sam => sam.post("/animals/{rex}/medical-holds", `{"reason":"x"}`))
+    expect holds.map(hold => hold.text_at("placed_by")) == ["staff:sam", "veterinarian:sam"]
+  })
+}
+
+test "adopters are listed in pages of 50, in the order that they were registered" {
+  with_server(() => {
+    for number in 0..51 { _ = new_adopter("adopter-{number}") }
+
+    first = staff().get("/adopters")
+    expect first.int_at("adopters.size") == 50
+    for at in 0..50 { expect first.text_at("adopters.{at}.name") == "adopter-{at}" }
+
+    last = staff().get("/adopters?from={first.text_at("next")}")
+    expect last.int_at("adopters.size") == 1 and last.text_at("adopters.0.name") == "adopter-50"
+    expect last.json_at("next") == "null"
+    for limit in [0, 201] {
+      expect staff().get("/adopters?limit={limit}").status() == 400
+    }
   })
 }
 
@@ -162,6 +193,24 @@ test "animals are listed in pages, in the order that they came" {
   })
 }
 
+test "a description or a reason has up to 2,000 characters, and a name 200, whatever their bytes" {
+  with_server(() => {
+    set_up(1)
+    rex = new_animal()
+    for (path, field, longest, status) in [
+      ("/animals", "description", 2_000, 201),
+      ("{rex}/medical-holds"[..], "reason", 2_000, 201),
+      ("/adopters", "name", 200, 201),
+      ("{rex}/reclaim"[..], "owner", 200, 200),
+    ] {
+      too_long = json.object().put(field, "ë".repeat(longest + 1)).finish()
+      expect staff().post(path, too_long).status() == 400
+      just_fits = json.object().put(field, "ë".repeat(longest)).finish()
+      expect staff().post(path, just_fits).status() == status
+    }
+  })
+}
+
 // ## Queues
 
 test "adopters join a queue, check their place, and move up as others go" {
@@ -194,6 +243,22 @@ test "adopters who join at the same time each get a place of their own" {
     places = simulate(only: [], () => tasks.map_index(3, i => join(adopters[i], rex)))
     expect places.sorted() == [1, 2, 3]
     expect adopters.map(adopter => adopter.get("{rex}/place").int_at("place")) == places
+  })
+}
+
+test "an adopter's places are listed in pages, in the order that the animals came" {
+  with_server(() => {
+    set_up(1)
+    (rex, mia, tom, bo) = (new_animal(), new_animal(), new_animal(), new_adopter("bo"))
+    expect [join(bo, tom), join(bo, mia), join(bo, rex)] == [1, 1, 1]
+
+    first = bo.get("/me/places?limit=2")
+    expect first.int_at("places.size") == 2
+    expect [0, 1].map(at => "/animals/{first.text_at("places.{at}.animal")}") == [rex, mia]
+    last = bo.get("/me/places?limit=2&from={first.text_at("next")}")
+    expect last.int_at("places.size") == 1 and "/animals/{last.text_at("places.0.animal")}" == tom
+    expect last.json_at("next") == "null"
+    for limit in [0, 201] { expect bo.get("/me/places?limit={limit}").status() == 400 }
   })
 }
 
@@ -691,6 +756,25 @@ test "an adopter may make 1,000 changes a day by all routes together, and holds 
     expect join(bo, rex) == 1
     wait(1h + 1m)
     expect join(renewed, rex) == 2
+  })
+}
+
+test "refusals count toward an adopter's limit, which doesn't bind staff or outlast a restart" {
+  run_as_written()
+  with_server(() => {
+    set_up(1)
+    (rex, mia, ann) = (new_animal(), new_animal(), new_adopter("ann"))
+    expect join(ann, rex) == 1
+    for _ in 0..999 { expect ann.delete("{mia}/place").status() == 404 }
+
+    expect ann.put("{rex}/place", "").status() == 429 and ann.delete("{rex}/place").status() == 429
+    expect ann.get("{rex}/place").status() == 200
+    expect staff().delete("{rex}/queue/{id_of(ann)}").status() == 204
+
+    kill()
+    start([])
+    joined = ann.put("{rex}/place", "")
+    expect joined.status() == 200 and joined.int_at("place") == 1
   })
 }
 

@@ -5,7 +5,7 @@ import server/scenarios { TestClient, kill, start }
 import ./main
 import ./scenes {
   hand_over, id_of, join, make_offer, new_adopter, new_animal, no_show, place_medical_hold,
-  put_time_zone, reclaim, refusal, set_clock, set_up, staff, vet,
+  put_time_zone, reclaim, refusal, release_on, set_clock, set_up, staff, vet,
 }
 
 with scenarios
@@ -27,6 +27,17 @@ fn with_offer(scene: fn(Str, TestClient, TestClient)) {
     go_to("03-05T10:00")
     expect make_offer(rex, id_of(ann), 2).status() == 201
     scene(rex, ann, bo)
+  })
+}
+
+// The shelter has a hold of 1 day and never closes. Rex is due on 03-03, and Ann waits for him.
+fn with_short_hold(scene: fn(Str, TestClient)) {
+  scenarios.run(main.main, settings: scenes.server_settings(), () => {
+    go_to("03-01T10:00")
+    set_up(1)
+    (rex, ann) = (new_animal(), new_adopter("ann"))
+    expect join(ann, rex) == 1
+    scene(rex, ann)
   })
 }
 
@@ -131,6 +142,35 @@ test "days before the release don't count, even if it moves after the offer" {
   })
 }
 
+test "undoing a closure brings the deadline back to the date first given" {
+  with_short_hold((rex, ann) => {
+    go_to("03-04T10:00")
+    expect make_offer(rex, id_of(ann), 1).text_at("collect_by") == "2027-03-05"
+    set_day("03-05", is_open: false)
+    expect place(ann, rex) == "waiting 1 03-06"
+    expect staff().delete("/shelter/days/2027-03-05").status() == 204
+    expect place(ann, rex) == "waiting 1 03-05"
+
+    go_to("03-05T23:59")
+    expect refusal(no_show(rex, id_of(ann))) == "409 not_overdue"
+    go_to("03-06T00:00")
+    expect no_show(rex, id_of(ann)).status() == 200
+  })
+}
+
+test "a new offer starts afresh, and may run out before a cancelled one would have" {
+  with_short_hold((rex, ann) => {
+    go_to("03-03T10:00")
+    expect make_offer(rex, id_of(ann), 30).text_at("collect_by") == "2027-04-02"
+    expect vet().delete(place_medical_hold(vet(), rex)).status() == 204
+    expect make_offer(rex, id_of(ann), 1).text_at("collect_by") == "2027-03-04"
+
+    go_to("03-05T00:00")
+    expect no_show(rex, id_of(ann)).status() == 200
+    expect offers(rex) == ["ann cancelled 04-02", "ann no_show 03-04"]
+  })
+}
+
 // ## How an offer ends
 
 test "a late adopter may still collect, and nobody else may" {
@@ -172,6 +212,19 @@ test "a medical hold, a new hold length and a new time zone each cancel an offer
     expect cancelled == ["ann cancelled 03-08", "ann cancelled 03-12", "ann cancelled 03-13"]
     expect hand_over(rex, id_of(ann)).status() == 200
     expect offers(rex) == cancelled
+  })
+}
+
+test "the same time zone leaves an offer open, but another name for it cancels one" {
+  with_short_hold((rex, ann) => {
+    go_to("03-03T10:00")
+    expect make_offer(rex, id_of(ann), 1).status() == 201
+    expect put_time_zone("UTC").status() == 200
+    expect offers(rex) == ["ann open 03-04"] and release_on(rex) == "2027-03-03"
+
+    expect put_time_zone("Etc/UTC").status() == 200
+    expect offers(rex) == ["ann cancelled 03-04"] and release_on(rex) == "2027-03-04"
+    expect refusal(hand_over(rex, id_of(ann))) == "409 stray_hold"
   })
 }
 

@@ -94,6 +94,44 @@ test "saving again mends a shelter that was set up while the clock was fast" {
   })
 }
 
+test "saving compares the saved date with today in the zone that it sends" {
+  (time_zone, arrived, due) = each(("Asia/Tokyo", "03-03", "03-07"), ("UTC", "03-02", "03-04"))
+  with_server(() => {
+    set_clock("2027-03-05T10:00:00Z")
+    save()
+    set_clock("2027-03-02T23:00:00Z")
+    save([], time_zone)
+    rex = new_animal()
+    expect staff().get(rex).text_at("arrived_on") == "2027-{arrived}"
+    expect release_on(rex) == "2027-{due}"
+  })
+}
+
+test "places, medical holds and the zone can change while the clock is behind the saved date" {
+  with_server(() => {
+    set_clock("2027-03-01T10:00:00Z")
+    save()
+    (rex, ann) = (new_animal(), new_adopter("ann"))
+    expect join(ann, rex) == 1
+    set_clock("2027-03-03T10:00:00Z")
+    expect make_offer(rex, id_of(ann), 1).status() == 201
+    set_clock("2027-03-11T10:00:00Z")
+    save()
+
+    set_clock("2027-03-04T10:00:00Z")
+    expect ann.delete("{rex}/place").status() == 204
+    expect staff().get("{rex}/offers").text_at("offers.0.outcome") == "left_queue"
+    expect join(ann, rex) == 1
+    hold = vet().post("{rex}/medical-holds", `{"reason":"limping"}`)
+    expect hold.status() == 201
+    expect vet().delete("{rex}/medical-holds/{hold.text_at("id")}").status() == 204
+    move_to("America/Chicago")
+    expect refusal(hand_over(rex, id_of(ann))) == "409 clock_went_back"
+    save([], "America/Chicago")
+    expect hand_over(rex, id_of(ann)).status() == 200
+  })
+}
+
 // ## A time zone that turned today back
 
 fn move_to(time_zone: Str) { expect put_time_zone(time_zone).status() == 200 }
