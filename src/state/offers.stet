@@ -1,0 +1,74 @@
+// Reads and makes offers, and records no-shows.
+part of state
+
+const max_offers = 100
+
+fn State.open_offer(self, id: Str) -> Offer? {
+  offer = try @latest_offers.get(id)
+  if offer.is_open(@settings_changes()) { offer } else { none }
+}
+
+// The deadline of this adopter's open offer, if they have one. `animal` is the one with this id.
+pub fn State.collect_by(self, id: Str, animal: Animal, adopter: Str) -> Date? {
+  offer = try @open_offer(id)
+  if offer.adopter != adopter { return none }
+  @shelters.read(shelter_key, shelter => offer.collect_by(animal, shelter))
+}
+
+// Whether this adopter has an open offer that's overdue.
+fn State.is_late(self, id: Str, adopter: Str, now: Moment) -> Bool {
+  claim result
+    == (@animals.row(id) is some(animal)
+      and @find_shelter() is some(shelter)
+      and @latest_offers.row(id) is some(offer)
+      and offer.adopter == adopter
+      and offer.ending is none
+      and offer.settings_changes == shelter.hold_changes + shelter.zone_changes
+      and offer.has_run_out(animal, shelter, shelter.today(now)))
+
+  @animals.get(id) is some(animal)
+    and @find_shelter() is some(shelter)
+    and @collect_by(id, animal, adopter) is some(collect_by)
+    and is_overdue(collect_by, shelter.today(now))
+}
+
+// The oldest comes first.
+pub fn State.offers(self, id: Str) -> List<Offer> {
+  latest = @latest_offers.get(id) else return []
+  @earlier_offers.all().under(id).values() + [latest]
+}
+
+pub fn State.make_offer(edit self, tx: Tx, id: Str, adopter: Str, days: OfferDays) -> Offer {
+  (shelter, animal) = (@shelter(), @animal(id))
+  offer = Offer(animal, adopter, days, shelter, shelter.today(tx.now), tx.user_id) catch refusal {
+    fail refusal.error()
+  }
+
+  if @open_offer(id) is not none { fail Refusal.already_offered.error() }
+  if @latest_offers.get(id) is some(last) {
+    number = @earlier_offers.count_under(id)
+    if number + 1 >= max_offers { fail Refusal.too_many_offers.error() }
+    @earlier_offers.insert((id, number), last.as_replaced())
+  }
+
+  @check_clock(tx.now)
+  @latest_offers.put(id, offer)
+  offer
+}
+
+// Returns the offer that was missed.
+pub fn State.record_no_show(edit self, tx: Tx, id: Str, adopter: Str) -> Offer {
+  animal = @animal(id)
+  animal.check_in_care() catch refusal { fail refusal.error() }
+  offer = @open_offer(id) else fail Refusal.no_offer.error()
+  if offer.adopter != adopter { fail Refusal.no_offer.error() }
+  shelter = @shelter()
+  collect_by = offer.collect_by(animal, shelter)
+  if not is_overdue(collect_by, shelter.today(tx.now)) { fail Refusal.not_overdue.error() }
+  @check_clock(tx.now)
+
+  missed = Offer { ..offer, ending: :no_show(collect_by) }
+  @latest_offers.put(id, missed)
+  _ = @edit_animal(id, it => it.leave_as_no_show(adopter))
+  missed
+}
