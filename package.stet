@@ -6,7 +6,7 @@ limits src/main.stet
   may read $BACKUP_SENT
   // `including` lets an operator link a subfolder to another disk, which they name in MORE_DATA.
   may edit ($DATA or data) including $MORE_DATA
-  // A change that skipped its proof would leave the rules in src/state.stet only checked as it ran.
+  // A change that skipped its proof would leave the rules in src/state/ only checked as it ran.
   nobody may use saved_state.Tx.skip_proof
 
   // So whatever stops an adoption is saved by urgent.write, whose refusal says what to do.

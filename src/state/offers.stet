@@ -15,23 +15,6 @@ pub fn State.collect_by(self, id: Str, animal: Animal, adopter: Str) -> Date? {
   @shelters.read(shelter_key, shelter => offer.collect_by(animal, shelter))
 }
 
-// Whether this adopter has an open offer that's overdue.
-fn State.is_late(self, id: Str, adopter: Str, now: Moment) -> Bool {
-  claim result
-    == (@animals.row(id) is some(animal)
-      and @find_shelter() is some(shelter)
-      and @latest_offers.row(id) is some(offer)
-      and offer.adopter == adopter
-      and offer.ending is none
-      and offer.settings_changes == shelter.hold_changes + shelter.zone_changes
-      and offer.has_run_out(animal, shelter, shelter.today(now)))
-
-  @animals.get(id) is some(animal)
-    and @find_shelter() is some(shelter)
-    and @collect_by(id, animal, adopter) is some(collect_by)
-    and is_overdue(collect_by, shelter.today(now))
-}
-
 // The oldest comes first.
 pub fn State.offers(self, id: Str) -> List<Offer> {
   latest = @latest_offers.get(id) else return []
