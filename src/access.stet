@@ -43,6 +43,13 @@ const adopter_writes = rate.Rate { name: "adopter_writes", n: 1_000, per: 24h }
 
 pub fn count_write(adopter: SignedIn<Text>) { rate.enforce(adopter_writes, adopter.id) }
 
+// Fails as `count_write` would, but counts nothing.
+pub fn check_writes_left(adopter: SignedIn<Text>) {
+  if rate.remaining(adopter_writes, adopter.id).n < 1 {
+    fail rate.over_limit_error(adopter_writes, adopter.id)
+  }
+}
+
 pub check AsAdopter { pub caller: SignedIn<Text> }
 
 pub AsAdopter is verbs.Caller<Text> {
@@ -55,24 +62,6 @@ pub AsAdopter is verbs.Caller<Text> {
   fn admit(take by: SignedIn<Text>, _given: (), edit _tx: NoDatabase) -> AsAdopter {
     permit(by, [:adopter])
     AsAdopter { caller: by }
-  }
-}
-
-// An adopter who hasn't reached that limit. The handler has to call `count_write` itself.
-pub check AsUncountedAdopter { pub caller: SignedIn<Text> }
-
-pub AsUncountedAdopter is verbs.Caller<Text> {
-  checks = ["not staff", "not a veterinarian"]
-
-  fn enter(by: SignedIn<Text>, _request: http.Request) {
-    if rate.remaining(adopter_writes, by.id).n < 1 {
-      fail rate.over_limit_error(adopter_writes, by.id)
-    }
-  }
-
-  fn admit(take by: SignedIn<Text>, _given: (), edit _tx: NoDatabase) -> AsUncountedAdopter {
-    permit(by, [:adopter])
-    AsUncountedAdopter { caller: by }
   }
 }
 

@@ -5,12 +5,12 @@ import time { Date }
 import server/http { Request, Response }
 import server/saved_state { Tx }
 import server/verbs { Verbs }
-import ./access { AsAdopter, AsStaff, AsUncountedAdopter, check_role, count_write }
+import ./access { AsAdopter, AsStaff, check_role }
 import ./adopter_routes { AdopterView, PageWanted }
 import ./animal { Animal }
 import ./refusal { Refusal }
+import ./removal { AsLeavingAdopter }
 import ./state { database, State }
-import ./urgent
 
 pub fn add_routes(edit router: http.Router<Text>) {
   router.write("PUT /animals/:id/place", join)
@@ -64,16 +64,8 @@ pub fn find_place(state: State, id: Str, adopter: Str) -> PlaceView {
   view(state, id, state.animal(id), adopter)
 }
 
-fn leave(adopter: AsUncountedAdopter, request: Request, id: Str) -> Response {
-  // A request that has to be sent again without its key counts only the second time.
-  has_no_room = urgent.has_no_room_for_key(request)
-  if not has_no_room { count_write(adopter.caller) }
-
-  database.write(request, adopter.caller, (state, tx) => {
-    response = leave_queue(edit state, tx, id)
-    if has_no_room { fail urgent.key_refusal() }
-    response
-  })
+fn leave(adopter: AsLeavingAdopter, request: Request, id: Str) -> Response {
+  removal.by_adopter(request, adopter, (state, tx) => leave_queue(edit state, tx, id))
 }
 
 pub fn leave_queue(edit state: State, tx: Tx, id: Str) -> Response {
@@ -109,11 +101,9 @@ fn show_queue(_: AsStaff, request: Request, id: Str) -> QueueView {
 
 // Without this, an adopter who never comes would hold up everyone behind them.
 fn remove_adopter(staff: AsStaff, request: Request, id: Str, adopter: Str) -> Response {
-  has_no_room = urgent.has_no_room_for_key(request)
-  database.write(request, staff.caller, (state, tx) => {
+  removal.by_staff(request, staff, (state, tx) => {
     check_role(tx, :staff)
     _ = state.edit_animal(id, animal => animal.leave(adopter))
-    if has_no_room { fail urgent.key_refusal() }
     http.empty(204)
   })
 }

@@ -1,7 +1,6 @@
 // Saves the changes that stop an adoption. When memory is short, a handover may still fit, so these
 // get the store's reserve. If one doesn't fit even there, its sender has to know what to do.
 import error
-import runtime
 import server/http { Request, Response, SignedIn }
 import server/saved_state
 import ./state { database, State }
@@ -28,26 +27,4 @@ pub inline fn write(
     if refusal is not error.Error { status: 507, cause: :no_memory, .. } { fail refusal }
     fail error.with_client_message(refusal, advice(change))
   }
-}
-
-// ## Keeping the reserve for them
-
-// The store refuses new records once data and code take three quarters of the memory.
-fn is_memory_short() -> Bool {
-  runtime.read(:memory_limit) is some(limit)
-    and runtime.read(:memory_long_lived) is some(data_size)
-    and data_size + (runtime.read(:code_memory) else 0) >= limit / 4 * 3
-}
-
-// The store still takes a removal from a queue then, and would keep its Idempotency-Key in the
-// reserve for a day. So such a request has to fail with `key_refusal`.
-pub fn has_no_room_for_key(request: Request) -> Bool {
-  is_memory_short() and request.header("idempotency-key") is not none
-}
-
-pub fn key_refusal() -> error.Error {
-  error.with_client_message(
-    error.new_with_cause(507, "memory is too short to keep a key", :no_memory, code: "memory"),
-    "Nothing was recorded, as memory is short. Send this again without an Idempotency-Key.",
-  )
 }
