@@ -13,14 +13,18 @@ pub type ClosedWeekdays = List<Weekday>
 type Week {
   entered_on: Date,
   closed: ClosedWeekdays,
-  // If today had been turned back, these are the saved date and the closed days up to it.
+  // The saved date, if it's after `entered_on` because today had been turned back.
   later_saved_on: Date? = none,
+  // The days from `entered_on` to that later date that were already closed, and so stay closed.
   kept_closed: List<Date> = [],
 }
-  claim @entered_on <= (@later_saved_on else @entered_on)
-  claim every day in @kept_closed { day <= (@later_saved_on else @entered_on) }
+  claim @entered_on <= saved_date(@entered_on, @later_saved_on)
+  claim every day in @kept_closed { day <= saved_date(@entered_on, @later_saved_on) }
 
 pub Week is store.Row
+
+// This isn't a method of Week, since the claims above are tested on fields that are being read in.
+fn saved_date(entered_on: Date, later_saved_on: Date?) -> Date { later_saved_on else entered_on }
 
 fn Week.opens(self, day: Date) -> Bool {
   claim result
@@ -59,10 +63,11 @@ pub spec fn Calendar.has_week(self, closed: [Weekday]) -> Bool {
     and every weekday: Weekday { closed.has(weekday) == week.closed.has(weekday) }
 }
 
-// The saved date, which NOTES.md defines.
+// The saved date is the latest date, as the shelter then had it, on which staff saved the settings.
+// It's after today only if a new time zone or the clock has turned today back since.
 pub fn Calendar.saved_on(self) -> Date {
   week = @latest_week()
-  week.later_saved_on else week.entered_on
+  saved_date(week.entered_on, week.later_saved_on)
 }
 
 // A new time zone can turn today back by two days, but only the clock can do more. Nobody can then
@@ -130,25 +135,42 @@ pub fn Calendar.set_week(edit self, closed: ClosedWeekdays, today: Date) {
     == if (old self).clock_went_back(today) { today } else { max(today, (old self).saved_on()) }
   claim opens_no_begun_day(old self, self, @saved_on())
 
-  var week = Week { entered_on: today, closed }
-  saved_on = @saved_on()
-  if saved_on > today and not @clock_went_back(today) {
-    week = Week {
-      ..week,
-      later_saved_on: saved_on,
-      kept_closed: today.through(saved_on).filter(day => not @is_usually_open(day)),
-    }
-  }
+  week = @carry_saved_date_over(Week { entered_on: today, closed })
+  @close_today_if_cut_short(week)
+  @replace_week(week)
+}
 
+// Returns a new week, with the saved date and the closed days up to it if that date is still to
+// come. Once the clock has gone back, that date can't be trusted, so today takes its place.
+fn Calendar.carry_saved_date_over(self, take week: Week) -> Week {
+  (today, saved_on) = (week.entered_on, @saved_on())
+  if saved_on <= today or @clock_went_back(today) { return week }
+  Week {
+    ..week,
+    later_saved_on: saved_on,
+    kept_closed: today.through(saved_on).filter(day => not @is_usually_open(day)),
+  }
+}
+
+// A week applies from the next day, so `is_open` wouldn't see that it cuts today short. Listing
+// today as closed also shows it to staff, and outlasts another week that's entered today. If staff
+// have set today by date, that stands.
+fn Calendar.close_today_if_cut_short(edit self, week: Week) {
+  today = week.entered_on
   if @is_usually_open(today) and not week.opens(today) and not @exceptions.has(today) {
     @exceptions[today] = false
   }
+}
 
-  @weeks.retain(earlier => earlier.entered_on < today)
+// The weeks that were entered before today stay, since they say which past days were open.
+fn Calendar.replace_week(edit self, take week: Week) {
+  @weeks.retain(earlier => earlier.entered_on < week.entered_on)
   @weeks.push(week)
 }
 
-// A week applies from the next day, but it may close the day on which it was entered.
+// Whether a week that was entered on this day closed it. `exceptions` can't say, since it doesn't
+// tell such a day from one that staff set, and lacks the closure if they had opened the day by
+// date. So undoing a date asks this, or a day that was cut short would count as a full one.
 fn Calendar.is_cut_short(self, day: Date) -> Bool {
   @is_usually_open(day) and @weeks.any(week => week.entered_on == day and not week.opens(day))
 }
