@@ -2,23 +2,24 @@
 // still takes whatever stops an adoption. Filling it takes minutes. README.md says how to run this.
 import exec
 import ../test/built_server { client, staff_token }
+import ../test/desk { Adopter, new_adopter, new_animals }
 import ../test/full_server {
-  Adopter, call_with_key, close_today_and_lengthen_holds, fill_memory, hold_and_reclaim,
-  new_adopter, new_animals, start_shelter,
+  call_with_key, close_today_and_lengthen_holds, fill_memory, hold_and_reclaim, start_small,
 }
 
 fn empty_queues(is_by_staff: Bool) {
-  server = start_shelter(if is_by_staff { "taken-off" } else { "given-up" })
+  folder = if is_by_staff { "taken-off" } else { "given-up" }
+  server = start_small(folder, megabytes: 64, hold_days: 1)
   (animals, others) = (new_animals(500), new_animals(36))
   var adopters = List<Adopter>()
   for _ in 0..18 { adopters.push(new_adopter(animals)) }
 
   _ = new_adopter(others)
-  fill_memory("x".repeat(500))
+  _ = fill_memory("x".repeat(500))
 
   for at, adopter in adopters {
     for animal in animals {
-      if is_by_staff {
+      _ = if is_by_staff {
         call_with_key(client(staff_token), "DELETE", "/animals/{animal}/queue/{adopter.id}", 204)
       } else {
         call_with_key(client(adopter.token), "DELETE", "/animals/{animal}/place", 204)

@@ -1,9 +1,8 @@
-// Helpers for the scripts that run the built server on real sockets and files.
+// Starts the built server on real sockets and files, and sends it requests.
 import exec
 import io
 import json
 import settings
-import time
 import web
 
 pub const staff_token = "token-for-the-front-desk"
@@ -36,14 +35,6 @@ pub fn save_due_animals(folder: Path) {
   for (name, bytes) in due_animals { io.save("{folder}/{name}", bytes) }
 }
 
-pub fn list_animals(staff: web.Client) -> List<Text> {
-  page = json.parse(call(staff, "GET", "/animals?limit=200", "", 200))
-  var ids = List<Text>()
-  for animal in page.at("animals").items() { ids.push(animal.at("id").text()) }
-
-  ids
-}
-
 pub fn client(token: Str) -> web.Client {
   url = settings.url("URL") else panic("URL isn't set")
   web.Client { site: web.site(url), auth: web.bearer_from_secret(copy token, url) }
@@ -69,20 +60,3 @@ pub fn call(api: web.Client, method: Str, path: Url, body: Str, status: Int) -> 
 }
 
 pub fn field(body: [u8], name: Str) -> Text { json.parse(body).at(name).text() }
-
-// The slowest calendar to count over opens only on Mondays, and the next of those are
-// closed. Returns the last of them.
-pub fn fill_calendar(staff: web.Client, hold_days: Int, mondays: Int) -> time.Date {
-  closed = ["tuesday", "wednesday", "thursday", "friday", "saturday", "sunday"]
-  shelter =
-    json.object().put("hold_days", hold_days).put("time_zone", "UTC").put("closed_weekdays", closed)
-  _ = call(staff, "PUT", "/shelter", shelter.finish(), 200)
-
-  var monday = time.date(Clock.now()).monday()
-  for _ in 0..mondays {
-    monday = monday.plus_days(7) else panic("that's a date")
-    _ = call(staff, "PUT", "/shelter/days/{monday}", `{"open":false}`, 204)
-  }
-
-  monday
-}

@@ -1,74 +1,77 @@
-// Helpers for the scripts that check that other writes leave a full server room for reclaims.
+// Helpers for the scripts that fill the server's memory.
 import exec
 import json
 import time
 import uuid
 import web
 import ./built_server { call, client, field, send, staff_token, start, vet_token }
+import ./desk { reclaim, save_settings }
 
-// Starts a server with 64 MB and its own data, and sets its shelter up.
-pub fn start_shelter(folder: Str) -> exec.Child {
+// Starts a server with this much memory and its own data, and sets its shelter up.
+pub fn start_small(folder: Str, megabytes: Int, hold_days: Int) -> exec.Child {
   server = start([
-    exec.Variable { name: "STET_MEMORY", value: "64M" },
+    exec.Variable { name: "STET_MEMORY", value: "{megabytes}M" },
     exec.Variable { name: "DATA", value: folder },
   ])
 
-  shelter = `{"hold_days":1,"time_zone":"UTC","closed_weekdays":[]}`
-  _ = call(client(staff_token), "PUT", "/shelter", shelter, 200)
+  save_settings(hold_days)
   server
 }
 
-pub data Adopter { id: Text, token: Text }
+pub const longest_description = "🐕".repeat(2_000)
 
-pub fn new_animals(count: Size) -> List<Text> {
-  staff = client(staff_token)
-  var ids = List<Text>()
-  for _ in 0..count {
-    ids.push(field(call(staff, "POST", "/animals", `{"description":"a dog"}`, 201), "id"))
-  }
-
-  ids
-}
-
-// Returns a new adopter, who has joined each of these animals' queues.
-pub fn new_adopter(animals: [Text]) -> Adopter {
-  registered = call(client(staff_token), "POST", "/adopters", `{"name":"Ann"}`, 201)
-  adopter = Adopter { id: field(registered, "id"), token: field(registered, "token") }
-  api = client(adopter.token)
-  for animal in animals { _ = call(api, "PUT", "/animals/{animal}/place", "", 200) }
-
-  adopter
-}
-
-// Records arrivals until one is refused.
-pub fn fill_memory(description: Str) {
+// Records arrivals until one is refused, and returns their ids. The server has at most 64 MB.
+pub fn fill_memory(description: Str = longest_description) -> List<Text> {
   (staff, arrival) = (client(staff_token), json.object().put("description", description).finish())
+  var animals = List<Text>()
   for _ in 0..(64 << 20) / description.size {
-    if send(staff, "POST", "/animals", arrival).status == 507 { return }
+    response = send(staff, "POST", "/animals", arrival)
+    if response.status == 507 { return animals }
+    animals.push(field(response.body, "id"))
   }
 
   panic("memory never ran short")
 }
 
-// Sends a write with a new key, and again without it if that gets 507. It has to end with `status`.
-pub fn call_with_key(api: web.Client, method: Str, path: Url, status: Int) {
-  response = send(api, method, path, "", key: "{uuid.v4(Random.bytes(16))}")
-  if response.status == status { return }
+// The response has to be a 507 for memory, whose message has all of this advice.
+pub fn check_refused(response: web.Response, advice: [Str]) {
   if response.status != 507 or field(response.body, "error") != "memory" {
-    panic("{method} got {response.status}, and not {status} or 507 for memory")
+    panic("a write got {response.status}, and not 507 for memory")
   }
 
+  if not advice.all(words => field(response.body, "message").contains(words)) {
+    panic("a refusal doesn't say what to do")
+  }
+}
+
+// Sends a write with a key, which is a new one by default, and again without it if that's refused
+// with this advice. It has to end with `status`. Returns whether the key was refused.
+pub fn call_with_key(
+  api: web.Client,
+  method: Str,
+  path: Url,
+  status: Int,
+  key: Str? = none,
+  advice: [Str] = [],
+) -> Bool {
+  new_key = "{uuid.v4(Random.bytes(16))}"
+  response = send(api, method, path, "", key: key else new_key)
+  if response.status == status { return false }
+  check_refused(response, advice)
+
+  // A removal would get 404 here if the refusal had made it after all.
   _ = call(api, method, path, "", status)
+  true
 }
 
 pub fn hold_and_reclaim(sick: Str, lost: Str) {
   reason = `{"reason":"kennel cough"}`
   _ = call(client(vet_token), "POST", "/animals/{sick}/medical-holds", reason, 201)
-  _ = call(client(staff_token), "POST", "/animals/{lost}/reclaim", `{"owner":"Olga"}`, 200)
+  reclaim(lost)
 }
 
 pub fn close_today_and_lengthen_holds() {
   staff = client(staff_token)
   _ = call(staff, "PUT", "/shelter/days/{time.date(Clock.now())}", `{"open":false}`, 204)
-  _ = call(staff, "PUT", "/shelter", `{"hold_days":7,"time_zone":"UTC","closed_weekdays":[]}`, 200)
+  save_settings(hold_days: 7)
 }

@@ -2,9 +2,8 @@
 import exec
 import json
 import web
-import ./built_server {
-  call, client, field, fill_calendar, list_animals, save_due_animals, staff_token, start, vet_token,
-}
+import ./built_server { call, client, field, save_due_animals, staff_token, start, vet_token }
+import ./desk { fill_calendar, list_animals, new_adopter }
 
 // A medical hold cancels each of 100 offers but the last.
 fn use_up_offers(staff: web.Client, animal: Str, offer: Str) {
@@ -27,14 +26,11 @@ fn main() {
   staff = client(staff_token)
 
   // The new week may close today, which takes one of the calendar's 10,000 dates.
-  last_closure = fill_calendar(staff, hold_days: 3, mondays: 9_999)
-  animals = list_animals(staff)[1..]
-  registered =
-    call(staff, "POST", "/adopters", json.object().put("name", "🐕".repeat(200)).finish(), 201)
-  (adopter, id) = (client(field(registered, "token")), field(registered, "id"))
-  for animal in animals { _ = call(adopter, "PUT", "/animals/{animal}/place", "", 200) }
+  last_closure = fill_calendar(hold_days: 3, mondays: 9_999)
+  animals = list_animals()[1..]
+  adopter = new_adopter(animals, name: "🐕".repeat(200))
 
-  offer = json.object().put("adopter", id).put("days", 30).finish()
+  offer = json.object().put("adopter", adopter.id).put("days", 30).finish()
   use_up_offers(staff, animals[0], offer)
   for animal in animals {
     _ = call(staff, "POST", "/animals/{animal}/offers", offer, 201)
@@ -45,7 +41,7 @@ fn main() {
   server = start()
   collect_by = last_closure.plus_days(30 * 7) else panic("that's a date")
   pickups = json.parse(call(staff, "GET", "/pickups?limit=200", "", 200))
-  places = json.parse(call(adopter, "GET", "/me/places?limit=200", "", 200))
+  places = json.parse(call(client(adopter.token), "GET", "/me/places?limit=200", "", 200))
   offers = json.parse(call(staff, "GET", "/animals/{animals[0]}/offers", "", 200))
   shown = [
     pickups.at("pickups").item(39).at("collect_by").text(),
@@ -55,7 +51,7 @@ fn main() {
 
   if shown.any(date => date != "{collect_by}") { panic("the deadline is miscounted") }
 
-  no_show = json.object().put("adopter", id).finish()
+  no_show = json.object().put("adopter", adopter.id).finish()
   refusal = call(staff, "POST", "/animals/{animals[0]}/no-show", no_show, 409)
   if field(refusal, "error") != "not_overdue" { panic("the no-show wasn't refused as early") }
 

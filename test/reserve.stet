@@ -3,9 +3,9 @@
 import exec
 import tasks
 import ./built_server { call, client, field, staff_token, vet_token }
+import ./desk { new_adopter, new_animals }
 import ./full_server {
-  Adopter, call_with_key, close_today_and_lengthen_holds, fill_memory, hold_and_reclaim,
-  new_adopter, new_animals, start_shelter,
+  call_with_key, close_today_and_lengthen_holds, fill_memory, hold_and_reclaim, start_small,
 }
 
 // The writes that make no record larger. Add a case for each new one.
@@ -43,7 +43,7 @@ fn prepare(write: Write, animals: [Text]) -> Flood {
 
 fn Flood.send(self) {
   api = client(@token)
-  for path in @paths { call_with_key(api, @method, path, @status) }
+  for path in @paths { _ = call_with_key(api, @method, path, @status) }
 }
 
 // An adopter's writes are limited, so each caller plays five of them in turn.
@@ -55,7 +55,7 @@ fn prepare_caller(write: Write, animals: [Text]) -> List<Flood> {
 }
 
 fn main() {
-  server = start_shelter("flooded")
+  server = start_small("flooded", megabytes: 64, hold_days: 1)
   groups = tasks.map_index(10, _ => new_animals(300))
   others = new_animals(2 * Write.all.size)
   var rounds = List<List<List<Flood>>>()
@@ -65,7 +65,7 @@ fn main() {
 
   for at, callers in rounds {
     // The last round may have freed some memory.
-    fill_memory("🐕".repeat(2_000))
+    _ = fill_memory()
     _ = tasks.map_index(callers.size, caller => {
       for flood in callers[caller] { flood.send() }
     })

@@ -2,18 +2,17 @@
 import exec
 import json
 import unix
-import web
-import ./built_server { call, client, field, fill_calendar, staff_token, start, vet_token }
+import ./built_server { call, client, field, staff_token, start, vet_token }
+import ./desk { fill_calendar, new_adopter, new_animals, reclaim }
 
 // Returns the id of the first adopter.
-fn fill_queue(staff: web.Client, animal: Str) -> Text {
+fn fill_queue(animal: Str) -> Text {
   var ids = List<Text>()
   for place in 1..=1_001 {
-    adopter =
-      call(staff, "POST", "/adopters", json.object().put("name", "🐕".repeat(200)).finish(), 201)
-    ids.push(field(adopter, "id"))
+    adopter = new_adopter([], name: "🐕".repeat(200))
+    ids.push(adopter.id)
     status = if place <= 1_000 { 200 } else { 409 }
-    _ = call(client(field(adopter, "token")), "PUT", "/animals/{animal}/place", "", status)
+    _ = call(client(adopter.token), "PUT", "/animals/{animal}/place", "", status)
   }
 
   ids[0]
@@ -22,15 +21,12 @@ fn fill_queue(staff: web.Client, animal: Str) -> Text {
 fn main() {
   var server = start()
   (staff, vet) = (client(staff_token), client(vet_token))
-  last_closure = fill_calendar(staff, hold_days: 365, mondays: 10_000)
+  last_closure = fill_calendar(hold_days: 365, mondays: 10_000)
   _ = call(staff, "PUT", "/shelter/days/2000-01-01", `{"open":false}`, 409)
 
   longest = "🐕".repeat(2_000)
-  arrival = json.object().put("description", longest).finish()
-  animal = field(call(staff, "POST", "/animals", arrival, 201), "id")
-  for _ in 1..200 { _ = call(staff, "POST", "/animals", arrival, 201) }
-
-  first_adopter = fill_queue(staff, animal)
+  animal = new_animals(200, description: longest)[0]
+  first_adopter = fill_queue(animal)
   reason = json.object().put("reason", longest).finish()
   for _ in 0..100 {
     _ = call(vet, "POST", "/animals/{animal}/medical-holds", reason, 201)
@@ -60,7 +56,7 @@ fn main() {
   refusal = call(staff, "POST", "/animals/{animal}/handover", handover, 409)
   if field(refusal, "error") != "stray_hold" { panic("the handover wasn't refused for its hold") }
   _ = call(staff, "DELETE", "/animals/{animal}/queue/{first_adopter}", "", 204)
-  _ = call(staff, "POST", "/animals/{animal}/reclaim", `{"owner":"Olga"}`, 200)
+  reclaim(animal)
 
   // On Windows, :term is a kill.
   stopped = exec.stop(server, :term, 10s)

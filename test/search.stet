@@ -3,6 +3,7 @@ import exec
 import json
 import web
 import ./built_server { call, client, field, staff_token, start, vet_token }
+import ./desk { new_adopter, save_settings }
 
 // As many different words as a search can have. Each is one emoji, and begins as the dogs do.
 fn fifty_words() -> Text {
@@ -32,9 +33,8 @@ fn check_found(api: web.Client, status: Str, words: Str, expected: [Text]) {
 fn main() {
   server = start()
   (staff, vet) = (client(staff_token), client(vet_token))
-  shelter = `{"hold_days":3,"time_zone":"UTC","closed_weekdays":[]}`
-  _ = call(staff, "PUT", "/shelter", shelter, 200)
-  adopter = client(field(call(staff, "POST", "/adopters", `{"name":"Ann"}`, 201), "token"))
+  save_settings(hold_days: 3)
+  adopter = client(new_adopter([]).token)
 
   // Each of these has every word but the last, so a search has to read it 50 times.
   words = fifty_words()
