@@ -8,15 +8,12 @@ import server/scenarios {
   start, start_command, wait,
 }
 import ./scenes {
-  hand_over, id_of, join, make_offer, new_adopter, new_animal, no_show, place_medical_hold,
-  put_settings, put_time_zone, reclaim, refusal, release_on, set_clock, set_up, staff, vet,
+  animal_that_is_due, animal_with_adopter, arrive_with_key, change_zone, hand_over, id_of, join,
+  make_offer, new_adopter, new_animal, no_show, place_medical_hold, put_settings, put_time_zone,
+  reclaim, refusal, release_on, set_clock, set_up, staff, vet, with_server,
 }
 
 with scenarios
-
-fn with_server(scene: fn()) {
-  scenarios.run(main, settings: scenes.server_settings(), scene)
-}
 
 // ## Signing in
 
@@ -293,8 +290,7 @@ test "a hold ends at the shelter's midnight, even after the clocks change" {
   with_server(() => {
     set_up(3, closed: ["saturday"], time_zone: "America/New_York")
     set_clock("2027-03-11T00:00:00-05:00")  // Thursday. The clocks go forward on Sunday.
-    (rex, ann) = (new_animal(), new_adopter("ann"))
-    expect join(ann, rex) == 1
+    (rex, ann) = animal_with_adopter()
 
     set_clock("2027-03-15T23:59:50-04:00")
     expect ann.get(rex).json_at("adoptable") == "false"
@@ -324,15 +320,6 @@ test "an animal goes to the earliest adopter still waiting, and to nobody else" 
     expect refusal(hand_over(rex, id_of(cy))) == "409 adopted"
     expect refusal(reclaim(rex)) == "409 adopted"
   })
-}
-
-// Returns an animal whose hold is over, and the id of the only adopter in its queue.
-fn animal_that_is_due() -> (Text, Text) {
-  set_up(1)
-  (rex, ann) = (new_animal(), new_adopter("ann"))
-  expect join(ann, rex) == 1
-  set_clock("2027-03-03T09:00:00Z")
-  (rex, id_of(ann))
 }
 
 test "a reclaim beats the queue even after the hold is over" {
@@ -431,24 +418,17 @@ test "of a medical hold and a handover at the same time, exactly one is recorded
 // ## Changes of time zone
 
 // Returns Rex, who is due on Friday the 5th, and Ann, who is waiting for him.
-fn rex_and_ann() -> (Text, TestClient) {
+fn animal_due_on_friday() -> (Text, TestClient) {
   set_clock("2027-03-01T10:00:00Z")
   set_up(3, closed: ["sunday"])
-  (rex, ann) = (new_animal(), new_adopter("ann"))
-  expect join(ann, rex) == 1
+  (rex, ann) = animal_with_adopter()
   expect release_on(rex) == "2027-03-05"
   (rex, ann)
 }
 
-fn change_zone(time_zone: Str) {
-  changed = put_time_zone(time_zone)
-  expect changed.status() == 200 and changed.text_at("time_zone") == time_zone
-  expect changed.body == staff().get("/shelter").body
-}
-
 test "a new time zone adds an open day, and the hold then ends at its midnight" {
   with_server(() => {
-    (rex, ann) = rex_and_ann()
+    (rex, ann) = animal_due_on_friday()
     set_clock("2027-03-02T15:00:00Z")
     change_zone("America/Chicago")
     expect staff().get(rex).text_at("arrived_on") == "2027-03-01"
@@ -464,7 +444,7 @@ test "a new time zone adds an open day, and the hold then ends at its midnight" 
 
 test "each change of zone adds a day for the animals then in care, on top of the hold length" {
   with_server(() => {
-    (rex, _) = rex_and_ann()
+    (rex, _) = animal_due_on_friday()
     set_clock("2027-03-02T15:00:00Z")
     change_zone("America/Chicago")
     set_clock("2027-03-03T15:00:00Z")
@@ -503,7 +483,7 @@ test "a zone that turns today forward doesn't end a hold sooner" {
 
 test "a new zone adds a day to a hold that was over, and doesn't stop a reclaim" {
   with_server(() => {
-    (rex, _) = rex_and_ann()
+    (rex, _) = animal_due_on_friday()
     set_clock("2027-03-05T12:00:00Z")
     expect staff().get(rex).json_at("adoptable") == "true"
     change_zone("America/Chicago")
@@ -567,7 +547,7 @@ test "of changes of zone and an arrival at the same time, each takes effect once
     set_up(3)
     rex = new_animal()
     replies = simulate(only: [], () => tasks.map_index(3, i => {
-      if i == 0 { record_arrival("mia") } else { put_time_zone("America/Chicago") }
+      if i == 0 { arrive_with_key("mia") } else { put_time_zone("America/Chicago") }
     }))
 
     expect replies.map(reply => reply.status()) == [201, 200, 200]
@@ -611,15 +591,11 @@ test "whatever fails, a reclaim or a handover that was acknowledged stands" {
   })
 }
 
-fn record_arrival(key: Str) -> Reply {
-  staff().with_header("idempotency-key", key).post("/animals", `{"description":"a dog"}`)
-}
-
 test "whatever fails, an arrival that's sent again under its key is recorded once" {
   with_server(() => {
     set_up(3)
-    first = simulate(() => record_arrival("rex"))
-    id = record_arrival("rex").text_at("id")
+    first = simulate(() => arrive_with_key("rex"))
+    id = arrive_with_key("rex").text_at("id")
     if first.end is :status(201) { expect first.text_at("id") == id }
     expect staff().get("/animals").int_at("animals.size") == 1
   })

@@ -3,10 +3,9 @@
 import json
 import time
 import server/scenarios { Reply, TestClient, power_loss, start }
-import ./main
 import ./scenes {
   hand_over, id_of, make_offer, new_adopter, no_show, put_settings, put_time_zone, refusal,
-  set_clock, set_up, staff, vet,
+  set_clock, set_up, staff, vet, with_server,
 }
 
 with scenarios
@@ -603,7 +602,7 @@ fn start_scene(zone: Zone) -> (Desk, Model) {
 
 // The shelter is empty between the two rounds, and moves to the second zone then.
 fn compare_rounds(first_zone: Zone, first: [Step], second_zone: Zone, second: [Step]) {
-  scenarios.run(main.main, settings: scenes.server_settings(), () => {
+  with_server(() => {
     var (desk, model) = start_scene(first_zone)
     for (zone, steps) in [(first_zone, first), (second_zone, second)] {
       compare(:happen(:enter(2, Week { open: 0, closed: [6] }, zone)), edit desk, edit model)
@@ -653,7 +652,7 @@ fn run_out_offer(round: Round, edit desk: Desk, edit model: Model) {
 
 test "the server agrees with the model about offers" (zone: Zone, rounds: Rounds) {
   set_time_limit(5m)
-  scenarios.run(main.main, settings: scenes.server_settings(), () => {
+  with_server(() => {
     var (desk, model) = start_scene(zone)
     compare(:happen(:arrive([])), edit desk, edit model)
     for round in rounds {
@@ -671,7 +670,7 @@ test "the server agrees with the model once a fast clock is put right" (
   round: Round,
 ) {
   set_time_limit(5m)
-  scenarios.run(main.main, settings: scenes.server_settings(), () => {
+  with_server(() => {
     var (desk, model) = start_scene(zone)
     var steps = List<Step>()
     for _ in 0..2 {
@@ -703,7 +702,7 @@ test "the server agrees with the model about saving after today was turned back"
   saves: Saves,
 ) {
   set_time_limit(5m)
-  scenarios.run(main.main, settings: scenes.server_settings(), () => {
+  with_server(() => {
     var (desk, model) = start_scene(:kiritimati)
     var events: List<Event> = [:enter(2, earlier_week, none)]
     events += List.filled(weekday + 1, Event.wait_for_midnight(false))
@@ -779,7 +778,7 @@ test "the server agrees with the model about searches" (
   limit: PageSize,
 ) {
   set_time_limit(5m)
-  scenarios.run(main.main, settings: scenes.server_settings(), () => {
+  with_server(() => {
     var (desk, model) = start_scene(:utc)
     var wanted: List<List<Sign>> = searches.map(phrase => copy phrase[..])
     for story in stories {

@@ -1,18 +1,17 @@
 // Offers, on the real server. Times are in UTC, and dates in 2027.
-import json
 import tasks
 import server/scenarios { TestClient, kill, start }
-import ./main
 import ./scenes {
-  hand_over, id_of, join, make_offer, new_adopter, new_animal, no_show, place_medical_hold,
-  put_time_zone, reclaim, refusal, release_on, set_clock, set_up, staff, vet,
+  animal_with_adopter, hand_over, id_of, join, make_offer, new_adopter, new_animal, no_show,
+  place_medical_hold, put_time_zone, reclaim, refusal, release_on, set_clock, set_up, staff, vet,
+  with_server,
 }
 
 with scenarios
 
 // The shelter is set up on Monday 03-01. Rex is due on the 5th, and Ann and then Bo wait for him.
 fn with_queue(scene: fn(Str, TestClient, TestClient)) {
-  scenarios.run(main.main, settings: scenes.server_settings(), () => {
+  with_server(() => {
     go_to("03-01T10:00")
     set_up(3, closed: ["sunday"])
     (rex, ann, bo) = (new_animal(), new_adopter("ann"), new_adopter("bo"))
@@ -32,11 +31,10 @@ fn with_offer(scene: fn(Str, TestClient, TestClient)) {
 
 // The shelter has a hold of 1 day and never closes. Rex is due on 03-03, and Ann waits for him.
 fn with_short_hold(scene: fn(Str, TestClient)) {
-  scenarios.run(main.main, settings: scenes.server_settings(), () => {
+  with_server(() => {
     go_to("03-01T10:00")
     set_up(1)
-    (rex, ann) = (new_animal(), new_adopter("ann"))
-    expect join(ann, rex) == 1
+    (rex, ann) = animal_with_adopter()
     scene(rex, ann)
   })
 }
@@ -94,7 +92,7 @@ test "staff make an offer to the first adopter, once the hold is over" {
 }
 
 test "an offer without a shelter or an animal is refused as a handover is" {
-  scenarios.run(main.main, settings: scenes.server_settings(), () => {
+  with_server(() => {
     expect refusal(make_offer("/animals/x", "ann", 1)) == "409 not_set_up"
     expect staff().get("/animals/x/offers").status() == 404 and pickups().is_empty()
     expect staff().delete("/animals/x/queue/ann").status() == 404
@@ -415,10 +413,7 @@ test "a page of pickups is full, however many animals it passes over" {
 test "a page of pickups is full, even with the longest descriptions" {
   run_as_written()
   with_queue((_, ann, _) => {
-    arrival = json.object().put("description", "🐕".repeat(2_000)).finish()
-    for _ in 0..200 {
-      expect join(ann, "/animals/{staff().post("/animals", arrival).text_at("id")}") == 1
-    }
+    for _ in 0..200 { expect join(ann, new_animal("🐕".repeat(2_000))) == 1 }
 
     go_to("03-05T10:00")
     first = staff().get("/pickups?limit=200")

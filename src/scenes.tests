@@ -3,6 +3,7 @@
 import json
 import time
 import server/scenarios { Reply, TestClient, as_user, checkpoint, move_clock }
+import ./main
 
 const staff_token = "token-for-the-front-desk"
 const vet_token = "token-for-the-veterinarian"
@@ -10,6 +11,8 @@ const vet_token = "token-for-the-veterinarian"
 pub fn server_settings() -> List<Text> {
   ["STAFF_TOKENS=sam:{staff_token}", "VET_TOKENS=val:{vet_token}"]
 }
+
+pub fn with_server(scene: fn()) { scenarios.run(main.main, settings: server_settings(), scene) }
 
 pub fn staff() -> TestClient {
   as_user("sam").with_header("authorization", "Bearer {staff_token}")
@@ -41,14 +44,25 @@ pub fn put_time_zone(time_zone: Str) -> Reply {
   staff().put("/shelter/time-zone", json.object().put("time_zone", time_zone).finish())
 }
 
+pub fn change_zone(time_zone: Str) {
+  changed = put_time_zone(time_zone)
+  expect changed.status() == 200 and changed.text_at("time_zone") == time_zone
+  expect changed.body == staff().get("/shelter").body
+}
+
 pub fn set_clock(timestamp: Str) {
   wanted = time.parse(timestamp) else panic("that isn't a timestamp")
   move_clock(wanted - Moment.from_ms(checkpoint().at))
 }
 
 // Returns the new animal's path.
-pub fn new_animal() -> Text {
-  "/animals/{staff().post("/animals", `{"description":"a dog"}`).text_at("id")}"
+pub fn new_animal(description: Str = "a dog") -> Text {
+  arrival = json.object().put("description", description).finish()
+  "/animals/{staff().post("/animals", arrival).text_at("id")}"
+}
+
+pub fn arrive_with_key(key: Str) -> Reply {
+  staff().with_header("idempotency-key", key).post("/animals", `{"description":"a dog"}`)
 }
 
 pub fn release_on(animal: Str) -> Text { staff().get(animal).text_at("release_on") }
@@ -58,7 +72,24 @@ pub fn join(adopter: TestClient, animal: Str) -> Int {
   adopter.put("{animal}/place", "").int_at("place")
 }
 
-pub fn reclaim(animal: Str) -> Reply { staff().post("{animal}/reclaim", `{"owner":"Olga"}`) }
+// Returns an animal that has just arrived, and Ann, who is the only adopter in its queue.
+pub fn animal_with_adopter() -> (Text, TestClient) {
+  (rex, ann) = (new_animal(), new_adopter("ann"))
+  expect join(ann, rex) == 1
+  (rex, ann)
+}
+
+// Sets the shelter up. Returns an animal whose hold is over, and the id of its only adopter.
+pub fn animal_that_is_due() -> (Text, Text) {
+  set_up(1)
+  (rex, ann) = animal_with_adopter()
+  set_clock("2027-03-03T09:00:00Z")
+  (rex, id_of(ann))
+}
+
+pub fn reclaim(animal: Str, owner: Str = "Olga") -> Reply {
+  staff().post("{animal}/reclaim", json.object().put("owner", owner).finish())
+}
 
 pub fn hand_over(animal: Str, adopter_id: Str) -> Reply {
   staff().post("{animal}/handover", json.object().put("adopter", adopter_id).finish())
@@ -74,7 +105,7 @@ pub fn no_show(animal: Str, adopter_id: Str) -> Reply {
 }
 
 // Returns the new hold's path.
-pub fn place_medical_hold(by: TestClient, animal: Str) -> Text {
-  id = by.post("{animal}/medical-holds", `{"reason":"kennel cough"}`).text_at("id")
+pub fn place_medical_hold(by: TestClient, animal: Str, reason: Str = "kennel cough") -> Text {
+  id = by.post("{animal}/medical-holds", json.object().put("reason", reason).finish()).text_at("id")
   "{animal}/medical-holds/{id}"
 }

@@ -1,8 +1,9 @@
 // Searches of the list of animals, on the real server.
-import json
 import server/scenarios { Reply, TestClient, anonymous, kill, start }
-import ./main
-import ./scenes { hand_over, id_of, join, new_adopter, set_clock, set_up, staff, vet }
+import ./scenes {
+  hand_over, id_of, join, new_adopter, new_animal, place_medical_hold, reclaim, set_clock, set_up,
+  staff, vet, with_server,
+}
 
 with scenarios
 
@@ -14,18 +15,12 @@ const arrivals: List<(Text, Text)> = [
   ("Pip", "brown rabbit"),
 ]
 
-// Returns the new animal's path.
-fn arrive(description: Str) -> Text {
-  arrival = json.object().put("description", description).finish()
-  "/animals/{staff().post("/animals", arrival).text_at("id")}"
-}
-
 // The scene is given each animal's path, by its name.
 fn with_animals(scene: fn(Map<Text, Text>)) {
-  scenarios.run(main.main, settings: scenes.server_settings(), () => {
+  with_server(() => {
     set_up(3)
     var paths = Map<Text, Text>()
-    for (name, description) in arrivals { paths[name] = arrive(description) }
+    for (name, description) in arrivals { paths[name] = new_animal(description) }
 
     scene(paths)
   })
@@ -100,7 +95,7 @@ test "only a space separates words, and a URL may write it as a plus" {
     expect found(staff(), "q=rabbit+brown") == "Pip"
     for between in ["\t", "\n", "\u{a0}", "\u{0}", "+"] {
       (description, encoded) = ("brown{between}rabbit", between.percent_encode())
-      _ = arrive(description)
+      _ = new_animal(description)
       expect found(staff(), "q=brown{encoded}rabbit") == description
       expect found(staff(), "q={encoded}") == description
     }
@@ -134,25 +129,15 @@ test "the other lists ignore a search" {
 
 // ## Medical holds and owners
 
-// Returns the new hold's path.
-fn place_hold(animal: Str, reason: Str) -> Text {
-  placed = vet().post("{animal}/medical-holds", json.object().put("reason", reason).finish())
-  "{animal}/medical-holds/{placed.text_at("id")}"
-}
-
-fn return_to_olga(animal: Str) {
-  expect staff().post("{animal}/reclaim", `{"owner":"Olga Petrov"}`).status() == 200
-}
-
 test "a search finds a medical hold's reason, until the hold is lifted" {
   with_animals(paths => {
-    hold = place_hold(paths["Tip"], "Kennel cough")
+    hold = place_medical_hold(vet(), paths["Tip"], "Kennel cough")
     expect found(vet(), "q=cough") == "Tip"
     expect found(staff(), "q=terrier%20kennel") == "Tip"
     expect found(staff(), "q=cat%20cough") == ""
     expect found(staff(), "q=brownkennel") == ""
 
-    _ = place_hold(paths["Tip"], "Fleas")
+    _ = place_medical_hold(vet(), paths["Tip"], "Fleas")
     expect found(vet(), "q=fleas%20cough") == "Tip"
     expect found(vet(), "q=coughfleas") == ""
 
@@ -164,7 +149,7 @@ test "a search finds a medical hold's reason, until the hold is lifted" {
 
 test "a search of the reclaimed animals finds an owner's name" {
   with_animals(paths => {
-    return_to_olga(paths["Rex"])
+    expect reclaim(paths["Rex"], owner: "Olga Petrov").status() == 200
     expect found(staff(), "q=terrier") == "Tip"
     expect found(staff(), "q=petrov") == ""
     expect found(staff(), "status=adopted&q=petrov") == ""
@@ -180,8 +165,8 @@ test "a search of the reclaimed animals finds an owner's name" {
 
 test "a medical hold that stood at a reclaim is still found, and an adopter's name never is" {
   with_animals(paths => {
-    _ = place_hold(paths["Rex"], "Kennel cough")
-    return_to_olga(paths["Rex"])
+    _ = place_medical_hold(vet(), paths["Rex"], "Kennel cough")
+    expect reclaim(paths["Rex"], owner: "Olga Petrov").status() == 200
     expect found(vet(), "status=reclaimed&q=cough%20olga%20terrier") == "Rex"
 
     quentin = new_adopter("quentin")
@@ -198,8 +183,8 @@ test "a medical hold that stood at a reclaim is still found, and an adopter's na
 test "an adopter's search looks only at descriptions" {
   with_animals(paths => {
     ann = new_adopter("ann")
-    _ = place_hold(paths["Tip"], "Kennel cough")
-    return_to_olga(paths["Rex"])
+    _ = place_medical_hold(vet(), paths["Tip"], "Kennel cough")
+    expect reclaim(paths["Rex"], owner: "Olga Petrov").status() == 200
     expect found(ann, "q=cough") == ""
     expect found(ann, "q=terrier%20kennel") == ""
     expect found(ann, "q=terrier") == "Tip"

@@ -3,16 +3,12 @@
 import json
 import server/scenarios { Reply, TestClient, anonymous, day, move_clock }
 import server/two_worlds { Worlds }
-import ./main
 import ./scenes {
-  hand_over, id_of, join, make_offer, new_adopter, new_animal, no_show, set_up, staff, vet,
+  animal_with_adopter, hand_over, id_of, join, make_offer, new_adopter, new_animal, no_show, set_up,
+  staff, vet, with_server,
 }
 
 with scenarios
-
-fn with_server(scene: fn()) {
-  scenarios.run(main.main, settings: scenes.server_settings(), scene)
-}
 
 fn post_text(by: TestClient, path: Str, field: Str, text: Str) -> Reply {
   by.post(path, json.object().put(field, text).finish())
@@ -95,8 +91,7 @@ test "an adopter can't tell another's no-show from their being taken off the que
 test "an adopter can't tell an owner's name" {
   two_worlds.run(with_server, worlds => {
     set_up(1)
-    (rex, ann) = (new_animal(), new_adopter("ann"))
-    expect join(ann, rex) == 1
+    (rex, ann) = animal_with_adopter()
     _ = worlds.secretly_either(
       owner: staff(),
       outsiders: [ann, anonymous()],
@@ -112,8 +107,7 @@ test "an adopter can't tell an owner's name" {
 test "an adopter can't tell why an animal is on a medical hold, or who placed it" {
   two_worlds.run(with_server, worlds => {
     set_up(1)
-    (rex, ann) = (new_animal(), new_adopter("ann"))
-    expect join(ann, rex) == 1
+    (rex, ann) = animal_with_adopter()
     move_clock(day * 2)
     _ = worlds.secretly_either(
       owner: vet(),

@@ -1,26 +1,15 @@
 // Scenes in which the settings were saved on a date that's now after today, or were saved too late.
 import server/scenarios { kill, start }
-import ./main
 import ./scenes {
-  hand_over, id_of, join, make_offer, new_adopter, new_animal, no_show, put_time_zone, put_settings,
-  reclaim, refusal, release_on, set_clock, staff, vet,
+  animal_with_adopter, change_zone, hand_over, id_of, join, make_offer, new_adopter, new_animal,
+  no_show, put_settings, put_time_zone, reclaim, refusal, release_on, set_clock, staff, vet,
+  with_server,
 }
 
 with scenarios
 
-fn with_server(scene: fn()) {
-  scenarios.run(main.main, settings: scenes.server_settings(), scene)
-}
-
 // Staff save a hold of 1 day.
 fn save(closed: [Str] = [], time_zone: Str = "UTC") { scenes.set_up(1, closed, time_zone) }
-
-// Returns an animal that has just arrived, and the id of the adopter who is waiting for it.
-fn rex_and_ann() -> (Text, Text) {
-  (rex, ann) = (new_animal(), new_adopter("ann"))
-  expect join(ann, rex) == 1
-  (rex, id_of(ann))
-}
 
 // ## A clock that went back
 
@@ -30,7 +19,7 @@ test "once a fast clock is put right, nobody adopts until the settings are saved
     set_clock("2028-03-01T10:00:00Z")
     save(["saturday", "sunday"])
     set_clock("2027-03-05T10:00:00Z")
-    (rex, ann) = rex_and_ann()
+    (rex, ann) = animal_with_adopter()
 
     set_clock("2027-03-08T09:00:00Z")
     if each(false, true) {
@@ -38,7 +27,7 @@ test "once a fast clock is put right, nobody adopts until the settings are saved
       start([])
     }
 
-    for refused in [hand_over(rex, ann), make_offer(rex, ann, 1)] {
+    for refused in [hand_over(rex, id_of(ann)), make_offer(rex, id_of(ann), 1)] {
       expect refused.status() == 409 and refused.text_at("error") == "clock_went_back"
       advice = ["check the clock", "save the settings again", "close any past dates"]
       expect advice.all(words => refused.text_at("message").contains(words))
@@ -54,9 +43,9 @@ test "once a fast clock is put right, nobody adopts until the settings are saved
     }
 
     expect release_on(rex) == "2027-03-09"
-    expect refusal(hand_over(rex, ann)) == "409 stray_hold"
+    expect refusal(hand_over(rex, id_of(ann))) == "409 stray_hold"
     set_clock("2027-03-09T00:00:00Z")
-    expect hand_over(rex, ann).status() == 200
+    expect hand_over(rex, id_of(ann)).status() == 200
   })
 }
 
@@ -87,7 +76,7 @@ test "saving again mends a shelter that was set up while the clock was fast" {
     set_clock("2028-03-01T10:00:00Z")
     save(["saturday", "sunday"])
     set_clock("2027-03-05T10:00:00Z")
-    (rex, _) = rex_and_ann()
+    (rex, _) = animal_with_adopter()
     expect release_on(rex) == "2028-03-03"
     save(["saturday", "sunday"])
     expect release_on(rex) == "2027-03-09"
@@ -111,8 +100,7 @@ test "places, medical holds and the zone can change while the clock is behind th
   with_server(() => {
     set_clock("2027-03-01T10:00:00Z")
     save()
-    (rex, ann) = (new_animal(), new_adopter("ann"))
-    expect join(ann, rex) == 1
+    (rex, ann) = animal_with_adopter()
     set_clock("2027-03-03T10:00:00Z")
     expect make_offer(rex, id_of(ann), 1).status() == 201
     set_clock("2027-03-11T10:00:00Z")
@@ -125,7 +113,7 @@ test "places, medical holds and the zone can change while the clock is behind th
     hold = vet().post("{rex}/medical-holds", `{"reason":"limping"}`)
     expect hold.status() == 201
     expect vet().delete("{rex}/medical-holds/{hold.text_at("id")}").status() == 204
-    move_to("America/Chicago")
+    change_zone("America/Chicago")
     expect refusal(hand_over(rex, id_of(ann))) == "409 clock_went_back"
     save([], "America/Chicago")
     expect hand_over(rex, id_of(ann)).status() == 200
@@ -134,14 +122,12 @@ test "places, medical holds and the zone can change while the clock is behind th
 
 // ## A time zone that turned today back
 
-fn move_to(time_zone: Str) { expect put_time_zone(time_zone).status() == 200 }
-
 test "saving again doesn't make the day of setting up count" {
   with_server(() => {
     set_clock("2027-03-02T01:00:00Z")
     save()
-    if each(false, true) { save([], "America/Chicago") } else { move_to("America/Chicago") }
-    (rex, ann) = rex_and_ann()
+    if each(false, true) { save([], "America/Chicago") } else { change_zone("America/Chicago") }
+    (rex, ann) = animal_with_adopter()
     expect release_on(rex) == "2027-03-04"
     save([], "America/Chicago")
     expect release_on(rex) == "2027-03-04"
@@ -149,9 +135,9 @@ test "saving again doesn't make the day of setting up count" {
     expect release_on(rex) == "2027-03-04"
 
     set_clock("2027-03-04T05:59:00Z")
-    expect refusal(hand_over(rex, ann)) == "409 stray_hold"
+    expect refusal(hand_over(rex, id_of(ann))) == "409 stray_hold"
     set_clock("2027-03-04T06:00:00Z")
-    expect hand_over(rex, ann).status() == 200
+    expect hand_over(rex, id_of(ann)).status() == 200
   })
 }
 
@@ -160,8 +146,8 @@ test "saving again leaves the saved date closed, but staff may open it by date" 
     save(["tuesday"])
     set_clock("2027-06-01T01:00:00Z")
     save()
-    move_to("America/Chicago")
-    (rex, _) = rex_and_ann()
+    change_zone("America/Chicago")
+    (rex, _) = animal_with_adopter()
     expect release_on(rex) == "2027-06-03"
     for _ in 0..2 {
       save([], "America/Chicago")
@@ -181,8 +167,8 @@ test "saving still closes the saved date, if it closes that weekday" {
     save()
     set_clock("2027-06-01T01:00:00Z")
     save(["sunday"])
-    move_to("America/Chicago")
-    (rex, _) = rex_and_ann()
+    change_zone("America/Chicago")
+    (rex, _) = animal_with_adopter()
     expect release_on(rex) == "2027-06-02"
     save(["tuesday"], "America/Chicago")
     expect release_on(rex) == "2027-06-03"
@@ -195,12 +181,12 @@ test "zones that turn today back by two days don't stop a handover" {
   with_server(() => {
     set_clock("2027-03-01T10:00:00Z")
     save([], "Pacific/Kiritimati")
-    (rex, ann) = rex_and_ann()
+    (rex, ann) = animal_with_adopter()
     set_clock("2027-03-15T10:30:00Z")
     expect put_settings(1, ["sunday"], "Pacific/Kiritimati").text_at("today") == "2027-03-16"
-    move_to("UTC")
+    change_zone("UTC")
     expect put_time_zone("Pacific/Pago_Pago").text_at("today") == "2027-03-14"
-    expect hand_over(rex, ann).status() == 200
+    expect hand_over(rex, id_of(ann)).status() == 200
   })
 }
 
@@ -210,7 +196,7 @@ test "a weekend that was left out counts until staff close its dates" {
   with_server(() => {
     scenes.set_up(2)
     set_clock("2027-03-05T10:00:00Z")
-    (rex, ann) = rex_and_ann()
+    (rex, ann) = animal_with_adopter()
     set_clock("2027-03-08T09:00:00Z")
     scenes.set_up(2, closed: ["saturday", "sunday"])
     expect release_on(rex) == "2027-03-08"
@@ -220,6 +206,6 @@ test "a weekend that was left out counts until staff close its dates" {
     }
 
     expect release_on(rex) == "2027-03-10"
-    expect refusal(hand_over(rex, ann)) == "409 stray_hold"
+    expect refusal(hand_over(rex, id_of(ann))) == "409 stray_hold"
   })
 }
