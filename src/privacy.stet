@@ -1,6 +1,6 @@
 // Proves that what an adopter is told about an animal doesn't depend on who the other adopters are,
 // on their offers, on an owner's name or on the reason for a medical hold. Nothing calls this code.
-// secrets.tests covers the other routes, and that each handler passes on its real caller.
+// scenes/secrets.tests covers the other routes, and that each handler passes on its real caller.
 import error
 import time { Date }
 import server/http

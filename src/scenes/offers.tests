@@ -1,7 +1,7 @@
 // Offers, on the real server. Times are in UTC, and dates in 2027.
 import tasks
 import server/scenarios { TestClient, kill, start }
-import ./scenes {
+import ../scenes {
   animal_with_adopter, hand_over, id_of, join, make_offer, new_adopter, new_animal, no_show,
   place_medical_hold, put_time_zone, reclaim, refusal, release_on, set_clock, set_up, staff, vet,
   with_server,

@@ -1,15 +1,15 @@
 // Scenes in which the settings were saved on a date that's now after today, or were saved too late.
 import server/scenarios { kill, start }
-import ./scenes {
+import ../scenes {
   animal_with_adopter, change_zone, hand_over, id_of, join, make_offer, new_adopter, new_animal,
-  no_show, put_settings, put_time_zone, reclaim, refusal, release_on, set_clock, staff, vet,
+  no_show, put_settings, put_time_zone, reclaim, refusal, release_on, set_clock, set_up, staff, vet,
   with_server,
 }
 
 with scenarios
 
 // Staff save a hold of 1 day.
-fn save(closed: [Str] = [], time_zone: Str = "UTC") { scenes.set_up(1, closed, time_zone) }
+fn save(closed: [Str] = [], time_zone: Str = "UTC") { set_up(1, closed, time_zone) }
 
 // ## A clock that went back
 
@@ -194,11 +194,11 @@ test "zones that turn today back by two days don't stop a handover" {
 
 test "a weekend that was left out counts until staff close its dates" {
   with_server(() => {
-    scenes.set_up(2)
+    set_up(2)
     set_clock("2027-03-05T10:00:00Z")
     (rex, ann) = animal_with_adopter()
     set_clock("2027-03-08T09:00:00Z")
-    scenes.set_up(2, closed: ["saturday", "sunday"])
+    set_up(2, closed: ["saturday", "sunday"])
     expect release_on(rex) == "2027-03-08"
 
     for date in ["2027-03-06", "2027-03-07"] {

@@ -1,6 +1,6 @@
 // Searches of the list of animals, on the real server.
 import server/scenarios { Reply, TestClient, anonymous, kill, start }
-import ./scenes {
+import ../scenes {
   hand_over, id_of, join, new_adopter, new_animal, place_medical_hold, reclaim, set_clock, set_up,
   staff, vet, with_server,
 }

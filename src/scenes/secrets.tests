@@ -3,7 +3,7 @@
 import json
 import server/scenarios { Reply, TestClient, anonymous, day, move_clock }
 import server/two_worlds { Worlds }
-import ./scenes {
+import ../scenes {
   animal_with_adopter, hand_over, id_of, join, make_offer, new_adopter, new_animal, no_show, set_up,
   staff, vet, with_server,
 }
