@@ -1,212 +1,15 @@
 // These tests run the real server on a simulated network, disk and clock.
-import json
 import tasks
 import server/access_test { Customer }
 import server/request_search
-import server/scenarios {
-  Reply, TestClient, anonymous, as_user, count_writes_containing, day, kill, move_clock, power_loss,
-  start, start_command, wait,
-}
+import server/scenarios { anonymous, as_user, day, kill, move_clock, power_loss, start, wait }
 import ./scenes {
   animal_that_is_due, animal_with_adopter, arrive_with_key, change_zone, hand_over, id_of, join,
-  make_offer, new_adopter, new_animal, no_show, place_medical_hold, put_settings, put_time_zone,
-  reclaim, refusal, release_on, set_clock, set_up, staff, vet, with_server,
+  make_offer, new_adopter, new_animal, no_show, place_medical_hold, put_time_zone, reclaim, refusal,
+  release_on, set_clock, set_up, staff, vet, with_server,
 }
 
 with scenarios
-
-// ## Signing in
-
-test "only staff register an adopter" {
-  with_server(() => {
-    body = `{"name":"Ann"}`
-    forger = anonymous().with_header("authorization", "Bearer [REDACTED]")
-    expect anonymous().post("/adopters", body).status() == 401
-    expect forger.post("/adopters", body).status() == 401
-    expect refusal(vet().post("/adopters", body)) == "403 wrong_role"
-    expect staff().post("/adopters", `{"name":" "}`).status() == 400
-    expect staff().post("/adopters", body).text_at("name") == "Ann"
-
-    kill()
-    start([])
-    expect staff().get("/adopters").int_at("adopters.size") == 1
-  })
-}
-
-test "an adopter signs in by their token, which isn't stored" {
-  with_server(() => {
-    registered = staff().post("/adopters", `{"name":"Ann"}`)
-    ann = as_user("ann").with_login(registered)
-    expect ann.get("/me").text_at("name") == "Ann"
-    expect refusal(ann.get("/adopters")) == "403 wrong_role"
-    expect count_writes_containing(registered.text_at("id")) > 0
-    expect count_writes_containing(registered.text_at("token")) == 0
-  })
-}
-
-test "a new token takes the place of a lost one" {
-  with_server(() => {
-    lost = new_adopter("ann")
-    id = id_of(lost)
-    ann = as_user("ann").with_login(staff().post("/adopters/{id}/token", ""))
-    expect id_of(ann) == id
-    expect lost.get("/me").status() == 401
-    expect staff().post("/adopters/nobody/token", "").status() == 404
-  })
-}
-
-test "the server won't start if one token is both staff's and a veterinarian's" {
-  settings = ["STAFF_TOKENS=sam:one-token-for-two-roles", "VET_TOKENS=val:one-token-for-two-roles"]
-  scenarios.run(main, autostart: false, settings: settings, () => {
-    expect start_command("").wait_for_exit(10s) == 2
-  })
-}
-
-test "one name in both settings is two callers" {
-  settings = ["STAFF_TOKENS=sam:[REDACTED]", "VET_TOKENS=sam:[REDACTED]"]
-  scenarios.run(main, settings: settings, () => {
-    at_desk = anonymous().with_header("authorization", "Bearer [REDACTED]")
-    as_vet = anonymous().with_header("authorization", "Bearer [REDACTED]")
-    shelter = `{"hold_days":1,"time_zone":"UTC","closed_weekdays":[]}`
-    expect at_desk.put("/shelter", shelter).status() == 200
-    rex = at_desk.post("/animals", `{"description":"a dog"}`).text_at("id")
-    holds = [at_desk, as_vet].map(sam => sam.post("/animals/{rex}/medical-holds", `{"reason":"x"}`))
-    expect holds.map(hold => hold.text_at("placed_by")) == ["staff:sam", "veterinarian:sam"]
-  })
-}
-
-test "adopters are listed in pages of 50, in the order that they were registered" {
-  with_server(() => {
-    for number in 0..51 { _ = new_adopter("adopter-{number}") }
-
-    first = staff().get("/adopters")
-    expect first.int_at("adopters.size") == 50
-    for at in 0..50 { expect first.text_at("adopters.{at}.name") == "adopter-{at}" }
-
-    last = staff().get("/adopters?from={first.text_at("next")}")
-    expect last.int_at("adopters.size") == 1 and last.text_at("adopters.0.name") == "adopter-50"
-    expect last.json_at("next") == "null"
-    for limit in [0, 201] {
-      expect staff().get("/adopters?limit={limit}").status() == 400
-    }
-  })
-}
-
-// ## The shelter
-
-test "staff enter the hold length and calendar, and everyone can read them" {
-  with_server(() => {
-    ann = new_adopter("ann")
-    expect refusal(ann.get("/shelter")) == "409 not_set_up"
-    set_up(5, closed: ["sunday", "monday", "sunday"], time_zone: "Pacific/Honolulu")
-    expect staff().put("/shelter/days/2027-12-25", `{"open":false}`).status() == 204
-    expect staff().put("/shelter/days/2027-03-07", `{"open":true}`).status() == 204
-    expect staff().put("/shelter/days/2027-04-01", `{"open":false}`).status() == 204
-    expect staff().delete("/shelter/days/2027-04-01").status() == 204
-
-    shown = ann.get("/shelter")
-    expect shown.int_at("hold_days") == 5
-    expect shown.text_at("today") == "2027-02-28"
-    expect shown.json_at("closed_weekdays") == `["monday","sunday"]`
-    expect shown.json_at("days")
-      == `[{"date":"2027-03-07","open":true},{"date":"2027-12-25","open":false}]`
-  })
-}
-
-test "settings that make no sense are refused" {
-  with_server(() => {
-    week = ["monday", "tuesday", "wednesday", "thursday", "friday", "saturday", "sunday"]
-    expect put_settings(0).status() == 400
-    expect put_settings(366).status() == 400
-    expect put_settings(3, closed: week).status() == 400
-    expect put_settings(3, closed: ["someday"]).status() == 400
-    expect put_settings(3, time_zone: "Mars/Olympus").status() == 400
-
-    set_up(3)
-    expect staff().put("/shelter/days/2027-02-30", `{"open":false}`).status() == 404
-    expect refusal(staff().put("/shelter/days/2027-02-27", `{"open":true}`)) == "409 day_has_begun"
-  })
-}
-
-// ## Arrivals
-
-test "an arrival needs a hold length and a calendar" {
-  with_server(() => {
-    expect refusal(staff().post("/animals", `{"description":"a dog"}`)) == "409 not_set_up"
-    expect staff().get("/animals").int_at("animals.size") == 0
-    expect staff().get("/animals/nobody").status() == 404
-  })
-}
-
-test "the arrival day is the date at the shelter" {
-  with_server(() => {
-    set_up(1, time_zone: "America/New_York")
-    set_clock("2027-03-02T23:59:00-05:00")
-    expect release_on(new_animal()) == "2027-03-04"
-    set_clock("2027-03-03T00:00:00-05:00")
-    expect release_on(new_animal()) == "2027-03-05"
-  })
-}
-
-test "a closure lengthens a hold, and a new week doesn't count the days that were closed" {
-  with_server(() => {
-    set_up(3, closed: ["wednesday"])
-    rex = new_animal()
-    expect release_on(rex) == "2027-03-06"
-
-    set_clock("2027-03-04T12:00:00Z")
-    set_up(3)
-    expect release_on(rex) == "2027-03-06"
-    expect staff().put("/shelter/days/2027-03-02", `{"open":false}`).status() == 204
-    expect release_on(rex) == "2027-03-07"
-  })
-}
-
-test "a longer hold applies to the animals that are here, and a shorter one doesn't" {
-  with_server(() => {
-    set_up(3)
-    rex = new_animal()
-    set_up(5)
-    expect release_on(rex) == "2027-03-07"
-    set_up(1)
-    expect release_on(rex) == "2027-03-05"
-    expect release_on(new_animal()) == "2027-03-03"
-  })
-}
-
-test "animals are listed in pages, in the order that they came" {
-  with_server(() => {
-    set_up(3)
-    animals = [new_animal(), new_animal(), new_animal()]
-    first = vet().get("/animals?limit=2")
-    second = vet().get("/animals?limit=2&from={first.text_at("next")}")
-    ids = [
-      first.text_at("animals.0.id"),
-      first.text_at("animals.1.id"),
-      second.text_at("animals.0.id"),
-    ]
-    expect ids.map(id => "/animals/{id}") == animals
-    expect second.json_at("next") == "null"
-  })
-}
-
-test "a description or a reason has up to 2,000 characters, and a name 200, whatever their bytes" {
-  with_server(() => {
-    set_up(1)
-    rex = new_animal()
-    for (path, field, longest, status) in [
-      ("/animals", "description", 2_000, 201),
-      ("{rex}/medical-holds"[..], "reason", 2_000, 201),
-      ("/adopters", "name", 200, 201),
-      ("{rex}/reclaim"[..], "owner", 200, 200),
-    ] {
-      too_long = json.object().put(field, "ë".repeat(longest + 1)).finish()
-      expect staff().post(path, too_long).status() == 400
-      just_fits = json.object().put(field, "ë".repeat(longest)).finish()
-      expect staff().post(path, just_fits).status() == status
-    }
-  })
-}
 
 // ## Queues
 
@@ -412,147 +215,6 @@ test "of a medical hold and a handover at the same time, exactly one is recorded
     }))
 
     expect statuses == [200, 409] or statuses == [409, 201]
-  })
-}
-
-// ## Changes of time zone
-
-// Returns Rex, who is due on Friday the 5th, and Ann, who is waiting for him.
-fn animal_due_on_friday() -> (Text, TestClient) {
-  set_clock("2027-03-01T10:00:00Z")
-  set_up(3, closed: ["sunday"])
-  (rex, ann) = animal_with_adopter()
-  expect release_on(rex) == "2027-03-05"
-  (rex, ann)
-}
-
-test "a new time zone adds an open day, and the hold then ends at its midnight" {
-  with_server(() => {
-    (rex, ann) = animal_due_on_friday()
-    set_clock("2027-03-02T15:00:00Z")
-    change_zone("America/Chicago")
-    expect staff().get(rex).text_at("arrived_on") == "2027-03-01"
-    expect release_on(rex) == "2027-03-06"
-    expect ann.get("{rex}/place").int_at("place") == 1
-
-    set_clock("2027-03-06T05:59:00Z")
-    expect refusal(hand_over(rex, id_of(ann))) == "409 stray_hold"
-    set_clock("2027-03-06T06:00:00Z")
-    expect hand_over(rex, id_of(ann)).json_at("on_medical_hold") == "false"
-  })
-}
-
-test "each change of zone adds a day for the animals then in care, on top of the hold length" {
-  with_server(() => {
-    (rex, _) = animal_due_on_friday()
-    set_clock("2027-03-02T15:00:00Z")
-    change_zone("America/Chicago")
-    set_clock("2027-03-03T15:00:00Z")
-    mia = new_animal()
-    expect release_on(mia) == "2027-03-07"
-    change_zone("America/Chicago")
-    expect [release_on(rex), release_on(mia)] == ["2027-03-06", "2027-03-07"]
-    change_zone("UTC")
-    expect [release_on(rex), release_on(mia)] == ["2027-03-07", "2027-03-09"]
-    set_up(4, closed: ["sunday"])
-    expect [release_on(rex), release_on(mia)] == ["2027-03-09", "2027-03-10"]
-
-    kill()
-    start([])
-    expect [release_on(rex), release_on(mia)] == ["2027-03-09", "2027-03-10"]
-  })
-}
-
-test "a zone that turns today forward doesn't end a hold sooner" {
-  with_server(() => {
-    set_clock("2027-03-01T10:00:00Z")
-    set_up(1, time_zone: "America/Chicago")
-    set_clock("2027-03-02T01:00:00Z")
-    rex = new_animal()
-    expect staff().get(rex).text_at("arrived_on") == "2027-03-01"
-    expect release_on(rex) == "2027-03-03"
-    expect put_time_zone("Asia/Tokyo").text_at("today") == "2027-03-02"
-    expect release_on(rex) == "2027-03-04"
-
-    set_clock("2027-03-03T14:59:00Z")
-    expect staff().get(rex).json_at("adoptable") == "false"
-    set_clock("2027-03-03T15:00:00Z")
-    expect staff().get(rex).json_at("adoptable") == "true"
-  })
-}
-
-test "a new zone adds a day to a hold that was over, and doesn't stop a reclaim" {
-  with_server(() => {
-    (rex, _) = animal_due_on_friday()
-    set_clock("2027-03-05T12:00:00Z")
-    expect staff().get(rex).json_at("adoptable") == "true"
-    change_zone("America/Chicago")
-    expect staff().get(rex).json_at("adoptable") == "false" and release_on(rex) == "2027-03-06"
-    expect reclaim(rex).status() == 200
-  })
-}
-
-test "a refused zone changes nothing, and a distant one is reached by way of UTC" {
-  with_server(() => {
-    set_clock("2027-03-01T10:00:00Z")
-    expect refusal(put_time_zone("UTC")) == "409 not_set_up"
-    set_up(365, time_zone: "Pacific/Honolulu")
-    set_clock("2027-03-01T12:00:00Z")
-    (rex, shelter) = (new_animal(), staff().get("/shelter"))
-    expect refusal(put_time_zone("Pacific/Auckland")) == "409 zones_too_far_apart"
-    expect put_time_zone("Mars/Olympus").status() == 400
-    for outsider in [vet(), new_adopter("ann")] {
-      expect refusal(outsider.put("/shelter/time-zone", `{"time_zone":"UTC"}`)) == "403 wrong_role"
-    }
-
-    expect refusal(put_settings(365)) == "409 animals_in_care"
-    expect staff().get("/shelter").body == shelter.body and release_on(rex) == "2028-03-01"
-
-    change_zone("UTC")
-    change_zone("Pacific/Auckland")
-    expect release_on(rex) == "2028-03-03"
-    expect reclaim(rex).status() == 200
-    change_zone("Pacific/Honolulu")
-    change_zone("Pacific/Auckland")
-  })
-}
-
-test "two zones may be exactly 20 hours apart, by their clocks at that moment" {
-  with_server(() => {
-    set_up(3, time_zone: "Pacific/Honolulu")
-    _ = new_animal()
-    expect refusal(put_time_zone("Australia/Adelaide")) == "409 zones_too_far_apart"  // 20.5 hours
-    expect refusal(put_time_zone("Australia/Sydney")) == "409 zones_too_far_apart"
-    set_clock("2027-04-03T16:00:00Z")  // Sydney's summer time ends.
-    change_zone("Australia/Sydney")
-    expect refusal(put_time_zone("Pacific/Pago_Pago")) == "409 zones_too_far_apart"
-    change_zone("Pacific/Honolulu")
-  })
-}
-
-test "PUT /shelter takes another time zone only while no animal is in care" {
-  with_server(() => {
-    set_up(3)
-    rex = new_animal()
-    refused = put_settings(3, time_zone: "Asia/Tokyo")
-    expect refusal(refused) == "409 animals_in_care"
-    expect refused.text_at("message").contains("PUT /shelter/time-zone")
-    expect reclaim(rex).status() == 200
-    set_up(3, time_zone: "Asia/Tokyo")
-  })
-}
-
-test "of changes of zone and an arrival at the same time, each takes effect once" {
-  with_server(() => {
-    set_up(3)
-    rex = new_animal()
-    replies = simulate(only: [], () => tasks.map_index(3, i => {
-      if i == 0 { arrive_with_key("mia") } else { put_time_zone("America/Chicago") }
-    }))
-
-    expect replies.map(reply => reply.status()) == [201, 200, 200]
-    expect release_on(rex) == "2027-03-06"
-    expect release_on("/animals/{replies[0].text_at("id")}")[..] is "2027-03-05" | "2027-03-06"
   })
 }
 

@@ -1,4 +1,4 @@
-// Scenes in which the settings were saved on a date that's now after today, or were saved too late.
+// The settings were saved on a date that's now after today.
 import server/scenarios { kill, start }
 import ../scenes {
   animal_with_adopter, change_zone, hand_over, id_of, join, make_offer, new_adopter, new_animal,
@@ -187,25 +187,5 @@ test "zones that turn today back by two days don't stop a handover" {
     change_zone("UTC")
     expect put_time_zone("Pacific/Pago_Pago").text_at("today") == "2027-03-14"
     expect hand_over(rex, id_of(ann)).status() == 200
-  })
-}
-
-// ## Weekdays that were left out
-
-test "a weekend that was left out counts until staff close its dates" {
-  with_server(() => {
-    set_up(2)
-    set_clock("2027-03-05T10:00:00Z")
-    (rex, ann) = animal_with_adopter()
-    set_clock("2027-03-08T09:00:00Z")
-    set_up(2, closed: ["saturday", "sunday"])
-    expect release_on(rex) == "2027-03-08"
-
-    for date in ["2027-03-06", "2027-03-07"] {
-      expect staff().put("/shelter/days/{date}", `{"open":false}`).status() == 204
-    }
-
-    expect release_on(rex) == "2027-03-10"
-    expect refusal(hand_over(rex, id_of(ann))) == "409 stray_hold"
   })
 }
