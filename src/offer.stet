@@ -6,6 +6,7 @@ import ./shelter { Shelter }
 
 pub type OfferDays = Int where 1 <= it <= 30
 pub type Ending = collected | no_show(missed: Date) | left_queue | cancelled
+pub type Outcome = open | ended(Ending)
 
 pub data Offer {
   adopter: Text,
@@ -13,8 +14,8 @@ pub data Offer {
   offered_on: Date,
   offered_by: Text,
   first_collect_by: Date,
-  settings_changes: Int,  // the shelter's count when the offer was made
-  ending: Ending? = none,
+  settings_changes: Int,   // the shelter's count when the offer was made
+  ending: Ending? = none,  // only what was recorded, so ask `outcome` whether it has ended
 }
 
 pub fn Offer.new(
@@ -46,13 +47,14 @@ pub fn Offer.new(
   }
 }
 
-// New settings cancel an offer without recording an ending. This takes the shelter's count of them.
-pub fn Offer.is_open(self, settings_changes: Int) -> Bool {
-  @ending is none and @settings_changes == settings_changes
-}
+// ## The outcome
 
-// Only an offer that isn't open is replaced, so if it has no ending, new settings cancelled it.
-pub fn Offer.as_replaced(self) -> Offer { Offer { ..self, ending: @ending else :cancelled } }
+// A new hold length or time zone cancels an offer without recording an ending, so that it's a small
+// change however many are open. `settings_changes` is the shelter's count of those by now.
+pub fn Offer.outcome(self, settings_changes: Int) -> Outcome {
+  if @ending is some(ending) { return :ended(ending) }
+  if @settings_changes == settings_changes { :open } else { :ended(:cancelled) }
+}
 
 // How an open offer ends when its animal comes to be like this, or none if it stays open.
 pub fn Offer.ending_for(self, animal: Animal) -> Ending? {

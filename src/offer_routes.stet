@@ -18,28 +18,25 @@ pub fn add_routes(edit router: http.Router<Text>) {
   router.read("GET /pickups", list_pickups)
 }
 
-type Outcome = open | collected | no_show | left_queue | cancelled
+type OutcomeName = open | collected | no_show | left_queue | cancelled
 
 data OfferView is Json {
   adopter: AdopterView,
   days: Int,
   offered_on: Date,
   offered_by: Text,
-  outcome: Outcome,
+  outcome: OutcomeName,
   collect_by: Date,
 }
 
-fn view(state: State, id: Str, animal: Animal, offer: Offer) -> OfferView {
+fn view(state: State, animal: Animal, offer: Offer) -> OfferView {
   first_given = offer.first_collect_by
-  (outcome, collect_by) = match offer.ending {
-    some(:collected) => (Outcome.collected, first_given)
-    some(:no_show(missed)) => (Outcome.no_show, missed)
-    some(:left_queue) => (Outcome.left_queue, first_given)
-    some(:cancelled) => (Outcome.cancelled, first_given)
-    none => match state.collect_by(id, animal, offer.adopter) {
-      some(date) => (Outcome.open, date)
-      none => (Outcome.cancelled, first_given)  // by new settings
-    }
+  (outcome, collect_by) = match state.outcome(offer) {
+    :open => (OutcomeName.open, state.deadline(offer, animal))
+    :ended(:collected) => (OutcomeName.collected, first_given)
+    :ended(:no_show(missed)) => (OutcomeName.no_show, missed)
+    :ended(:left_queue) => (OutcomeName.left_queue, first_given)
+    :ended(:cancelled) => (OutcomeName.cancelled, first_given)
   }
 
   OfferView {
@@ -58,7 +55,7 @@ fn make(staff: AsStaff, request: Request, id: Str, new: NewOffer) -> Response {
   database.write(request, staff.caller, (state, tx) => {
     check_role(tx, :staff)
     offer = state.make_offer(tx, id, new.adopter, new.days)
-    Created(view(state, id, state.animal(id), offer)).respond()
+    Created(view(state, state.animal(id), offer)).respond()
   })
 }
 
@@ -67,7 +64,7 @@ data OfferList is Json { offers: List<OfferView> }
 fn list(_: AsStaff, request: Request, id: Str) -> OfferList {
   database.read(request, state => {
     animal = state.animal(id)
-    OfferList { offers: state.offers(id).map(offer => view(state, id, animal, offer)) }
+    OfferList { offers: state.offers(id).map(offer => view(state, animal, offer)) }
   })
 }
 
@@ -77,7 +74,7 @@ fn record_no_show(staff: AsStaff, request: Request, id: Str, body: NoShow) -> Re
   database.write(request, staff.caller, (state, tx) => {
     check_role(tx, :staff)
     missed = state.record_no_show(tx, id, body.adopter)
-    http.json_of(200, view(state, id, state.animal(id), missed))
+    http.json_of(200, view(state, state.animal(id), missed))
   })
 }
 

@@ -13,7 +13,7 @@ import server/saved_state { Tx }
 import server/store
 import ./access { Role }
 import ./animal { Animal, Name, Status }
-import ./offer { is_overdue, Offer, OfferDays }
+import ./offer { is_overdue, Offer, OfferDays, Outcome }
 import ./refusal { Refusal }
 import ./shelter { Shelter }
 

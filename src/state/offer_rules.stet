@@ -35,12 +35,13 @@ inline fn offers_end_once_and_are_kept(before: State, after: State, edit tx: Tx)
     },
   )
 
+  // An offer that moves there keeps its ending. If it had none, new settings had cancelled it.
   earlier_only_gain_the_latest = after.earlier_offers.all_changes(
     before.earlier_offers,
     ((id, _), old_row, new_row) => {
       old_row is none
         and before.latest_offers.get(id) is some(last)
-        and new_row == last.as_replaced()
+        and new_row == Offer { ..last, ending: last.ending else :cancelled }
     },
   )
 

@@ -3,16 +3,24 @@ part of state
 
 const max_offers = 100
 
+pub fn State.outcome(self, offer: Offer) -> Outcome { offer.outcome(@settings_changes()) }
+
 fn State.open_offer(self, id: Str) -> Offer? {
   offer = try @latest_offers.get(id)
-  if offer.is_open(@settings_changes()) { offer } else { none }
+  if @outcome(offer) is :open { offer } else { none }
+}
+
+// The deadline of an open offer for this animal. This doesn't copy the shelter.
+pub fn State.deadline(self, offer: Offer, animal: Animal) -> Date {
+  @shelters.read(shelter_key, shelter => offer.collect_by(animal, shelter))
+    else panic("no offer is made before the shelter is set up")
 }
 
 // The deadline of this adopter's open offer, if they have one. `animal` is the one with this id.
 pub fn State.collect_by(self, id: Str, animal: Animal, adopter: Str) -> Date? {
   offer = try @open_offer(id)
   if offer.adopter != adopter { return none }
-  @shelters.read(shelter_key, shelter => offer.collect_by(animal, shelter))
+  @deadline(offer, animal)
 }
 
 // The oldest comes first.
@@ -27,11 +35,11 @@ pub fn State.make_offer(edit self, tx: Tx, id: Str, adopter: Str, days: OfferDay
     fail refusal.error()
   }
 
-  if @open_offer(id) is not none { fail Refusal.already_offered.error() }
   if @latest_offers.get(id) is some(last) {
+    :ended(ending) = @outcome(last) else fail Refusal.already_offered.error()
     number = @earlier_offers.count_under(id)
     if number + 1 >= max_offers { fail Refusal.too_many_offers.error() }
-    @earlier_offers.insert((id, number), last.as_replaced())
+    @earlier_offers.insert((id, number), Offer { ..last, ending })
   }
 
   @check_clock(tx.now)
