@@ -29,7 +29,8 @@ SPEC.md and README.md give the rest, and README.md says what the saved date is.
 
 ### Holds and the calendar
 - An animal waits for the longer of today's hold length and that at its arrival.
-- A day is either open or closed. Staff should enter a half day as closed.
+- A day is either open or closed. Staff should enter a half day as closed. Closing a day that has
+  begun lengthens the holds that ran over it.
 - New closed weekdays apply from tomorrow. If they close today's weekday, today doesn't count
   either, and is listed as closed. A date that staff have set overrides the weekdays, until they
   undo it.
@@ -88,6 +89,7 @@ SPEC.md and README.md give the rest, and README.md says what the saved date is.
   name has up to 200 characters, and a description or a reason 2,000.
 - An adopter may ask to join or leave a queue 1,000 times in 24 hours, and then gets 429. They can
   still check their places. A restart begins the count again.
-- While memory is short, the reserve takes up to about 1 KB from one write.
+- While memory is short, the reserve takes up to about 1 KB from one write. The refusal of a larger
+  one says that nothing was recorded, and that the animal may still be handed over.
 - A removal from a queue is then refused for its `Idempotency-Key` only if it would otherwise
   succeed. No request to leave that has a key counts toward an adopter's 1,000 meanwhile.

@@ -1,5 +1,6 @@
-// Compares the real server with a plain model of SPEC.md and NOTES.md, over generated steps. The
-// model uses none of the server's code: it ticks off each day as it begins, as on a wall calendar.
+// Compares the real server with a plain model of SPEC.md, README.md and NOTES.md, over generated
+// steps. The model uses none of the server's code: it ticks off each day as it begins, as on a wall
+// calendar.
 import json
 import time
 import server/scenarios { Reply, TestClient, power_loss, start }
