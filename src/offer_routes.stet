@@ -7,7 +7,7 @@ import server/verbs { Verbs }
 import ./access { AsStaff, check_role }
 import ./adopter_routes { AdopterView, PageWanted }
 import ./animal { Animal, Status }
-import ./offer { is_overdue, Offer, OfferDays }
+import ./offer { is_overdue, Offer, OfferDays, Outcome }
 import ./shelter { Shelter }
 import ./state { database, State }
 
@@ -29,9 +29,9 @@ data OfferView is Json {
   collect_by: Date,
 }
 
-fn view(state: State, animal: Animal, offer: Offer) -> OfferView {
+fn view(state: State, animal: Animal, offer: Offer, outcome: Outcome) -> OfferView {
   first_given = offer.first_collect_by
-  (outcome, collect_by) = match state.outcome(offer) {
+  (name, collect_by) = match outcome {
     :open => (OutcomeName.open, state.deadline(offer, animal))
     :ended(:collected) => (OutcomeName.collected, first_given)
     :ended(:no_show(missed)) => (OutcomeName.no_show, missed)
@@ -44,7 +44,7 @@ fn view(state: State, animal: Animal, offer: Offer) -> OfferView {
     days: offer.days,
     offered_on: offer.offered_on,
     offered_by: offer.offered_by,
-    outcome,
+    outcome: name,
     collect_by,
   }
 }
@@ -55,7 +55,7 @@ fn make(staff: AsStaff, request: Request, id: Str, new: NewOffer) -> Response {
   database.write(request, staff.caller, (state, tx) => {
     check_role(tx, :staff)
     offer = state.make_offer(tx, id, new.adopter, new.days)
-    Created(view(state, state.animal(id), offer)).respond()
+    Created(view(state, state.animal(id), offer, state.outcome(offer))).respond()
   })
 }
 
@@ -63,8 +63,9 @@ data OfferList is Json { offers: List<OfferView> }
 
 fn list(_: AsStaff, request: Request, id: Str) -> OfferList {
   database.read(request, state => {
-    animal = state.animal(id)
-    OfferList { offers: state.offers(id).map(offer => view(state, animal, offer)) }
+    (animal, changes) = (state.animal(id), state.settings_changes())
+    offers = state.offers(id).map(offer => view(state, animal, offer, offer.outcome(changes)))
+    OfferList { offers }
   })
 }
 
@@ -74,7 +75,7 @@ fn record_no_show(staff: AsStaff, request: Request, id: Str, body: NoShow) -> Re
   database.write(request, staff.caller, (state, tx) => {
     check_role(tx, :staff)
     missed = state.record_no_show(tx, id, body.adopter)
-    http.json_of(200, view(state, state.animal(id), missed))
+    http.json_of(200, view(state, state.animal(id), missed, state.outcome(missed)))
   })
 }
 

@@ -59,7 +59,7 @@ const shelter_key = "shelter"
 pub fn State.find_shelter(self) -> Shelter? { @shelters.get(shelter_key) }
 
 // This doesn't copy the shelter, whose calendar may be large.
-fn State.settings_changes(self) -> Int {
+pub fn State.settings_changes(self) -> Int {
   @shelters.read(shelter_key, shelter => shelter.settings_changes()) else 0
 }
 
