@@ -52,6 +52,8 @@ pub fn Offer.new(
 // A new hold length or time zone cancels an offer without recording an ending, so that it's a small
 // change however many are open. `settings_changes` is the shelter's count of those by now.
 pub fn Offer.outcome(self, settings_changes: Int) -> Outcome {
+  claim (result is :open) == (@ending is none and @settings_changes == settings_changes)
+
   if @ending is some(ending) { return :ended(ending) }
   if @settings_changes == settings_changes { :open } else { :ended(:cancelled) }
 }
